@@ -1,4 +1,4 @@
-// What's in the river, and what a landing does to it.
+// What's in the river, what a landing does to it, and how its logs drift.
 import ./bounce { Height }
 import ./grid { Spot, columns, rows }
 
@@ -38,7 +38,21 @@ pub fn Stone.struck(self, height: Height) -> Tile {
   :stone(Stone { ..self, strength })
 }
 
-pub type River { tiles: [[Tile; columns]; rows] }
+// A current brings a log of two cells in every five turns.
+const log_length = 2
+pub const log_period = 5
+
+pub type Phase = Int where 0 <= it < log_period
+
+// A current enters the map at the top of its column.
+data Current { column: grid.Column, phase: Phase }
+
+pub type River {
+  tiles: [[Tile; columns]; rows],
+  currents: List<Current> = [],
+  // Each cell of a log drifts by itself, so a log bends where its current does.
+  pub readonly logs: List<Spot> = [],
+}
 
 // Returns a stretch of open water.
 pub fn River.new() -> River { River { tiles: [[Tile.water; columns]; rows] } }
@@ -47,9 +61,59 @@ pub fn River.tile(self, spot: Spot) -> Tile { @tiles[spot.y][spot.x] }
 
 pub fn River.put(edit self, spot: Spot, tile: Tile) { @tiles[spot.y][spot.x] = tile }
 
-pub fn River.has_footing(self, spot: Spot) -> Bool { @tile(spot) is :land(_) | :stone(_) }
+pub fn River.add_current(edit self, column: grid.Column, phase: Phase) {
+  @currents.push(Current { column, phase })
+}
+
+pub fn River.has_footing(self, spot: Spot) -> Bool {
+  @tile(spot) is :land(_) | :stone(_) or @logs.has(spot)
+}
 
 // Wears down or sinks the stone at this spot, if there is one.
 pub fn River.strike(edit self, spot: Spot, height: Height) {
   if @tile(spot) is :stone(stone) { @put(spot, stone.struck(height)) }
+}
+
+// Returns where a log at this spot goes next, or none if it runs aground or leaves the map. Logs
+// slip past a stone that's still standing.
+pub fn River.downstream(self, spot: Spot) -> Spot? {
+  claim if result is some(next) {
+    next.y == spot.y + 1
+      and next.x - spot.x == match @tile(spot) {
+        :sunken(:left) => -1
+        :sunken(:right) => 1
+        else => 0
+      }
+  }
+
+  claim if result is some(next) { @tile(next) is not :land(_) }
+
+  sideways = if @tile(spot) is :sunken(lean) { lean.dx } else { 0 }
+  next = try spot.shifted(sideways, 1)
+  if @tile(next) is :land(_) { none } else { next }
+}
+
+// Moves every log on by one turn, and lets new ones in at the top.
+pub fn River.drift(edit self) {
+  claim every spot: Spot { @tile(spot) == (old self).tile(spot) }
+
+  @logs = @logs.filter_map(log => @downstream(log))
+  for edit current in @currents {
+    if current.phase < log_length { @logs.push(Spot { x: current.column, y: 0 }) }
+    current.phase = (current.phase + 1) % log_period
+  }
+}
+
+// Returns every spot that a current runs through, as the stones lie now.
+pub fn River.channels(self) -> Set<Spot> {
+  var spots = Set<Spot>()
+  for current in @currents {
+    var next: Spot? = Spot { x: current.column, y: 0 }
+    while next is some(spot) {
+      spots.add(spot)
+      next = @downstream(spot)
+    }
+  }
+
+  spots
 }

@@ -22,3 +22,43 @@ test "a landing harms nothing but a stone" {
   river.strike(corner, 4)
   expect river == river_of([line])
 }
+
+fn at(x: grid.Column, y: grid.Row) -> Spot { Spot { x, y } }
+
+// Returns the river after a current has run down column 1 for this many turns.
+fn flowing(lines: [Str], turns: Size) -> River {
+  var river = river_of(lines)
+  river.add_current(1, 0)
+  for _ in 0..turns { river.drift() }
+  river
+}
+
+test "logs come two cells long and three apart, and are footing" {
+  river = flowing([], 7)
+  expect river.logs == [at(1, 6), at(1, 5), at(1, 1), at(1, 0)]
+  expect river.has_footing(at(1, 5)) and not river.has_footing(at(1, 4))
+}
+
+test "logs slip past a standing stone" {
+  expect flowing(["", ".3"], 4).logs == [at(1, 3), at(1, 2)]
+}
+
+test "a sunken stone turns logs the way that it leans" {
+  expect flowing(["", ".>"], 4).logs == [at(2, 3), at(2, 2)]
+  expect flowing(["", ".<"], 4).logs == [at(0, 3), at(0, 2)]
+}
+
+test "sinking a stone moves the current below it, but not the logs that have passed" {
+  var river = flowing(["", ".0"], 3)
+  expect river.channels().has(at(1, 9))
+  river.strike(at(1, 1), 1)
+  expect river.channels().has(at(2, 9)) and not river.channels().has(at(1, 9))
+  river.drift()
+  expect river.logs == [at(1, 3), at(2, 2)]
+}
+
+test "a log that runs aground is gone" { expect flowing(["", "", ".A"], 4).logs.is_empty() }
+
+test "logs leave at the bottom, and don't pile up" {
+  expect flowing([], 1000).logs == flowing([], 20).logs
+}
