@@ -1,0 +1,117 @@
+// One carrier's round, turn by turn. In a turn she lands first and the logs drift afterward, so
+// what the map shows is what she lands on.
+import ./bounce { Bounce, Landing, is_one_bounce }
+import ./grid { Spot }
+import ./river { Place, River }
+
+pub type Move = bounce(Bounce) | wait
+
+pub type Status = underway | splashed | won
+
+pub type Refusal = trip_is_over | not_on_bank | no_such_height | off_the_map
+
+pub type Trip {
+  pub readonly river: River,
+  // Her latest landing.
+  pub readonly carrier: Landing,
+  // The places that she still has a letter for.
+  pub readonly letters: List<Place>,
+  pub readonly status: Status = :underway,
+}
+  claim if @status is :won {
+    @letters.is_empty() and @river.tile(@carrier.spot) == :land(:home)
+  }
+
+pub fn Trip.new(take river: River, start: Spot, take letters: List<Place>) -> Trip {
+  Trip { river, carrier: Landing { spot: start, height: 1 }, letters }
+}
+
+pub fn Trip.is_on_bank(self) -> Bool {
+  @river.tile(@carrier.spot) is :land(place) and place.is_bank
+}
+
+// Plays one turn, or fails with a Refusal. Nothing else changes a trip.
+pub fn Trip.play(edit self, move: Move) {
+  claim if fails { identical(self, old self) }
+
+  // She can stop only on a bank, and can make any bounce that stays on the map.
+  claim succeeds
+    == (old @status is :underway and match move {
+      :wait => (old @river).tile(old @carrier.spot) is :land(:home | :far_bank)
+      :bounce(chosen) => (old @carrier).next(chosen) is not none
+    })
+
+  claim if succeeds and move is :bounce(_) { is_one_bounce(old @carrier, @carrier) }
+  claim if move is :wait { @carrier == old @carrier and @status == old @status }
+
+  // A stone sinks exactly when she lands on it from higher than its strength. A landing that it
+  // survives costs it that height, and no other tile changes.
+  claim every spot: Spot {
+    if succeeds
+        and move is :bounce(_)
+        and spot == @carrier.spot
+        and (old @river).tile(spot) is :stone(stone) {
+      if @carrier.height > stone.strength {
+        @river.tile(spot) == :sunken(stone.lean)
+      } else {
+        @river.tile(spot) is :stone(worn) and worn.strength == stone.strength - @carrier.height
+      }
+    } else {
+      @river.tile(spot) == (old @river).tile(spot)
+    }
+  }
+
+  // A letter leaves the bag exactly when she lands at its address.
+  claim every place: Place {
+    @letters.has(place)
+      == ((old @letters).has(place)
+        and not (succeeds and move is :bounce(_) and @river.tile(@carrier.spot) == :land(place)))
+  }
+
+  claim if succeeds and move is :bounce(_) {
+    (@status is :splashed)
+      == ((old @river).tile(@carrier.spot) is :water | :sunken(_)
+        and not (old @river).logs.has(@carrier.spot))
+  }
+
+  claim if succeeds and move is :bounce(_) {
+    (@status is :won) == (@letters.is_empty() and @river.tile(@carrier.spot) == :land(:home))
+  }
+
+  if @status is not :underway { fail Refusal.trip_is_over }
+  match move {
+    :wait => if not @is_on_bank() { fail Refusal.not_on_bank }
+    :bounce(chosen) => {
+      if chosen.effort.applied_to(@carrier.height) is none { fail Refusal.no_such_height }
+      @land(@carrier.next(chosen) else fail Refusal.off_the_map)
+    }
+  }
+
+  @river.drift()
+}
+
+fn Trip.land(edit self, landing: Landing) {
+  require @status is :underway
+
+  @carrier = landing
+  if not @river.has_footing(landing.spot) {
+    @status = :splashed
+    return
+  }
+
+  @river.strike(landing.spot, landing.height)
+  if @river.tile(landing.spot) is :land(place) {
+    @letters.retain(address => address != place)
+    if place is :home and @letters.is_empty() { @status = :won }
+  }
+}
+
+// Tests whether these moves are all allowed, and end in a win.
+pub fn Trip.is_won_by(self, moves: [Move]) -> Bool {
+  var trip = copy self
+  for move in moves {
+    trip.play(move) catch _ { return false }
+  }
+
+  trip.status is :won
+}

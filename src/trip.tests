@@ -1,0 +1,65 @@
+import ./bounce { Effort }
+import ./sketch { river_of }
+
+fn trip_on(line: Str, take letters: List<Place> = [:alder]) -> Trip {
+  Trip.new(river_of([line]), Spot { x: 0, y: 0 }, letters)
+}
+
+fn out(effort: Effort) -> Move { :bounce(Bounce { direction: :right, effort }) }
+
+fn back(effort: Effort) -> Move { :bounce(Bounce { direction: :left, effort }) }
+
+const there_and_back = [out(:higher), out(:same), back(:same), back(:same)]
+
+test "a stone that's left standing carries her home, even as it sinks" {
+  expect trip_on("H.2.A").is_won_by(there_and_back)
+}
+
+test "a stone that's sunk on the way out isn't there on the way home" {
+  var trip = trip_on("H.1.A")
+  for move in there_and_back[..3] { trip.play(move) }
+  expect trip.status is :splashed and trip.letters.is_empty()
+  expect trip.play(back(:same)) fails :trip_is_over
+}
+
+test "coming home with a letter left doesn't end the trip" {
+  var trip = trip_on("H.2.A.B", [:alder, :badger])
+  for move in there_and_back { trip.play(move) }
+  expect trip.status is :underway and trip.letters == [:badger]
+}
+
+test "flying over an island or a stone doesn't touch it" {
+  var trip = trip_on("HA9.0H")
+  trip.play(out(:higher))
+  trip.play(out(:higher))
+  expect trip.letters == [:alder] and trip.river == river_of(["HA7.0H"])
+}
+
+test "she can wait on either bank while the logs drift" {
+  var water = river_of([each("H", "F")])
+  water.add_current(1, 0)
+  var trip = Trip.new(water, Spot { x: 0, y: 0 }, [:alder])
+  trip.play(:wait)
+  trip.play(out(:same))
+  expect trip.status is :underway
+}
+
+test "she can't wait on a stone or an island" {
+  var trip = trip_on(each("H5", "HA"))
+  trip.play(out(:same))
+  expect trip.play(:wait) fails :not_on_bank
+}
+
+test "a bounce that can't be made says why" {
+  var trip = trip_on("H")
+  expect trip.play(out(:lower)) fails :no_such_height
+  expect trip.play(back(:same)) fails :off_the_map
+}
+
+test "a route doesn't win if it's short, wet, long or has a refused move" {
+  expect not trip_on("H.2.A").is_won_by([])
+  expect not trip_on("H.2.A").is_won_by(there_and_back[..3])
+  expect not trip_on("H.1.A").is_won_by(there_and_back)
+  expect not trip_on("H.2.A").is_won_by(there_and_back[..] + [Move.wait])
+  expect not trip_on("H.2.A").is_won_by([out(:lower)] + there_and_back[..])
+}
