@@ -1,6 +1,6 @@
 // One carrier's round, turn by turn. In a turn she lands first and the logs drift afterward, so
 // what the map shows is what she lands on.
-import ./bounce { Bounce, Landing, is_one_bounce }
+import ./bounce { Bounce, Height, Landing, is_one_bounce }
 import ./grid { Spot }
 import ./river { Place, River }
 
@@ -17,6 +17,8 @@ pub type Trip {
   // The places that she still has a letter for.
   pub readonly letters: List<Place>,
   pub readonly status: Status = :underway,
+  // Her earlier landings. What she saw from them stays on the map.
+  lookouts: List<Landing> = [],
 }
   claim if @status is :won {
     @letters.is_empty() and @river.tile(@carrier.spot) == :land(:home)
@@ -28,6 +30,31 @@ pub fn Trip.new(take river: River, start: Spot, take letters: List<Place>) -> Tr
 
 pub fn Trip.is_on_bank(self) -> Bool {
   @river.tile(@carrier.spot) is :land(place) and place.is_bank
+}
+
+// How many cells she sees through the mist from the top of a bounce.
+pub table sight(height: Height) -> Int {
+  1 => 2
+  2 => 4
+  3 => 6
+  4 => 8
+}
+
+fn is_in_sight(from: Landing, spot: Spot) -> Bool {
+  (dx, dy) = (spot.x - from.spot.x, spot.y - from.spot.y)
+  radius = sight(from.height)
+
+  // The extra half cell rounds off the single cells that would stick out of an exact circle.
+  dx * dx + dy * dy <= radius * (radius + 1)
+}
+
+// Tests whether the mist has cleared from this spot.
+pub fn Trip.has_seen(self, spot: Spot) -> Bool {
+  is_in_sight(@carrier, spot) or @lookouts.any(lookout => is_in_sight(lookout, spot))
+}
+
+pub proof fn never_bounces_blind(trip: Trip, chosen: Bounce) {
+  claim if trip.carrier.next(chosen) is some(landing) { trip.has_seen(landing.spot) }
 }
 
 // Plays one turn, or fails with a Refusal. Nothing else changes a trip.
@@ -93,6 +120,7 @@ pub fn Trip.play(edit self, move: Move) {
 fn Trip.land(edit self, landing: Landing) {
   require @status is :underway
 
+  @lookouts.push_unique(@carrier)
   @carrier = landing
   if not @river.has_footing(landing.spot) {
     @status = :splashed

@@ -63,3 +63,12 @@ test "a route doesn't win if it's short, wet, long or has a refused move" {
   expect not trip_on("H.2.A").is_won_by(there_and_back[..] + [Move.wait])
   expect not trip_on("H.2.A").is_won_by([out(:lower)] + there_and_back[..])
 }
+
+test "a higher bounce sees farther, and what was seen stays clear" {
+  var trip = trip_on("H.9..9")
+  expect trip.has_seen(Spot { x: 2, y: 0 }) and not trip.has_seen(Spot { x: 3, y: 0 })
+  trip.play(out(:higher))
+  expect trip.has_seen(Spot { x: 6, y: 0 }) and not trip.has_seen(Spot { x: 7, y: 0 })
+  for move in [out(:higher), back(:same), back(:lower)] { trip.play(move) }
+  expect trip.has_seen(Spot { x: 11, y: 0 }) and not trip.has_seen(Spot { x: 12, y: 0 })
+}
