@@ -24,8 +24,11 @@ pub type Trip {
     @letters.is_empty() and @river.tile(@carrier.spot) == :land(:home)
   }
 
+// She sets out at the lowest height.
+pub fn standing_at(spot: Spot) -> Landing { Landing { spot, height: 1 } }
+
 pub fn Trip.new(take river: River, start: Spot, take letters: List<Place>) -> Trip {
-  Trip { river, carrier: Landing { spot: start, height: 1 }, letters }
+  Trip { river, carrier: standing_at(start), letters }
 }
 
 pub fn Trip.is_on_bank(self) -> Bool {
