@@ -1,0 +1,111 @@
+// Draws the river from above.
+import extra/tui { Frame, Run }
+import ./grid { Spot }
+import ./palette
+import ./river { Place, Stone }
+import ./trip { Trip }
+
+// A cell is three characters wide, which makes it nearly square.
+const cell_width = 3
+
+pub const width = grid.columns * cell_width
+
+pub fn draw_river(edit frame: Frame, trip: Trip) {
+  channels = trip.river.channels()
+  for spot in grid.all_spots() {
+    cell = if trip.has_seen(spot) {
+      clear_cell(trip, spot, channels.has(spot))
+    } else {
+      misty_cell(trip, spot)
+    }
+
+    put(edit frame, spot, cell)
+  }
+}
+
+// The stone beneath her still shows its strength, since she may need it again.
+pub fn draw_carrier(edit frame: Frame, trip: Trip) {
+  spot = trip.carrier.spot
+  if trip.status is :splashed {
+    return put(edit frame, spot, Run { text: `\@/`, style: palette.splash })
+  }
+
+  text = match trip.river.tile(spot) {
+    :stone(stone) => " @{stone.strength}"
+    :sunken(lean) => " @{eddy(lean)}"
+    :water | :land(_) => " @ "
+  }
+
+  put(edit frame, spot, Run { text, style: palette.carrier })
+}
+
+fn put(edit frame: Frame, spot: Spot, cell: Run) {
+  frame.put(spot.x * cell_width, spot.y, cell.text, cell.style)
+}
+
+// She knows where her letters go and where home is, however thick the mist.
+fn misty_cell(trip: Trip, spot: Spot) -> Run {
+  if trip.river.tile(spot) is :land(place) and is_goal(trip, place) and has_sign(place, spot) {
+    return Run { text: " {sign(trip, place)} ", style: palette.lantern }
+  }
+
+  Run { text: "░░░", style: palette.mist }
+}
+
+fn clear_cell(trip: Trip, spot: Spot, is_in_current: Bool) -> Run {
+  has_log = trip.river.logs.has(spot)
+  match trip.river.tile(spot) {
+    :land(place) => land_cell(trip, spot, place)
+    :stone(stone) => stone_cell(stone, is_in_current, has_log)
+    :sunken(lean) if has_log => Run { text: "║{eddy(lean)}║", style: palette.log }
+    :sunken(lean) => Run { text: " {eddy(lean)} ", style: palette.eddy }
+    :water if has_log => Run { text: "║║║", style: palette.log }
+    :water if is_in_current => Run { text: " ¦ ", style: palette.current }
+    :water => Run { text: if is_speckled(spot) { " ~ " } else { "   " }, style: palette.water }
+  }
+}
+
+// A stone's lean is shown only where it would turn something.
+fn stone_cell(stone: Stone, is_in_current: Bool, has_log: Bool) -> Run {
+  shows_lean = is_in_current or has_log
+  rim = if has_log { '║' } else { ' ' }
+  left = if shows_lean and stone.lean is :left { '<' } else { rim }
+  right = if shows_lean and stone.lean is :right { '>' } else { rim }
+  Run { text: "{left}{stone.strength}{right}", style: palette.stone }
+}
+
+fn land_cell(trip: Trip, spot: Spot, place: Place) -> Run {
+  symbol = if has_sign(place, spot) {
+    sign(trip, place)
+  } else if is_speckled(spot) {
+    '"'
+  } else {
+    ' '
+  }
+
+  Run {
+    text: " {symbol} ",
+    style: if is_goal(trip, place) { palette.address } else { palette.grass },
+  }
+}
+
+fn is_goal(trip: Trip, place: Place) -> Bool {
+  if place is :home { trip.letters.is_empty() } else { trip.letters.has(place) }
+}
+
+// Any cell of a bank will do, but a sign on each would be clutter.
+fn has_sign(place: Place, spot: Spot) -> Bool {
+  not place.is_bank or (spot.y % 3 == 1 and (spot.x == 0 or spot.x == grid.columns - 1))
+}
+
+fn sign(trip: Trip, place: Place) -> Char {
+  if place is :home { '⌂' } else if trip.letters.has(place) { '✉' } else { '✓' }
+}
+
+table eddy(lean: river.Lean) -> Char {
+  :left  => '↙'
+  :right => '↘'
+}
+
+// Scatters ripples and tufts of grass.
+fn is_speckled(spot: Spot) -> Bool { (spot.x * spot.x + spot.x * spot.y + 3 * spot.y) % 7 == 0 }
