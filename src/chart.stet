@@ -39,6 +39,13 @@ pub fn draw_carrier(edit frame: Frame, trip: Trip) {
   put(edit frame, spot, Run { text, style: palette.carrier })
 }
 
+// Puts one character at the side of a cell, where it won't cover a stone's strength or lean.
+pub fn tag(edit frame: Frame, trip: Trip, spot: Spot, mark: Run) {
+  leans_left = trip.river.tile(spot) is :stone(stone) and stone.lean is :left
+  inset = if leans_left { cell_width - 1 } else { 0 }
+  frame.put(spot.x * cell_width + inset, spot.y, mark.text, mark.style)
+}
+
 fn put(edit frame: Frame, spot: Spot, cell: Run) {
   frame.put(spot.x * cell_width, spot.y, cell.text, cell.style)
 }

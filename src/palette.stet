@@ -16,3 +16,12 @@ pub const grass = ink(71, 22)
 pub const address = ink(226, 28, bold: true)
 pub const carrier = ink(231, 160, bold: true)
 pub const splash = ink(231, 39, bold: true)
+
+// A key is tagged with what pressing it would do.
+pub const safe_key = ink(16, 120, bold: true)
+pub const sinking_key = ink(16, 208, bold: true)
+pub const goal_key = ink(16, 226, bold: true)
+
+pub const plain = Style {}
+pub const strong = Style { bold: true }
+pub const muted = Style { dim: true }

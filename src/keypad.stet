@@ -1,0 +1,63 @@
+// The twelve bounce keys. They form three pads shaped like the arrow keys, which run across the
+// keyboard from lower to higher, and are drawn the same way with what each key would do.
+import extra/tui { Frame, Run, Style }
+import ./bounce { Bounce, Direction, Effort }
+import ./chart
+import ./outcome { Outcome }
+import ./palette
+import ./trip { Trip }
+
+const pad_width = 23
+
+// Each pad's keys are in the order of Direction.
+table pad_keys(effort: Effort) -> [Char; 4] {
+  :lower  => ['w', 'a', 's', 'd']
+  :same   => ['t', 'f', 'g', 'h']
+  :higher => ['i', 'j', 'k', 'l']
+}
+
+pub fn key_for(chosen: Bounce) -> Char { pad_keys(chosen.effort)[Int(chosen.direction)] }
+
+// Returns none for a key that has nothing to land on.
+table tag_style(result: Outcome) -> Style? {
+  :refused(_) or :waits or :splashes         => none
+  :rides_log or :wears_stone(_) or :lands(_) => palette.safe_key
+  :sinks_stone(_)                            => palette.sinking_key
+  :delivers(_) or :wins                      => palette.goal_key
+}
+
+// Marks each piece of footing that's in reach with the key that lands on it.
+pub fn tag_chart(edit frame: Frame, trip: Trip) {
+  for chosen in bounce.all_bounces() {
+    landing = trip.carrier.next(chosen) else continue
+    style = tag_style(outcome.of(trip, :bounce(chosen))) else continue
+    chart.tag(edit frame, trip, landing.spot, Run { text: "{key_for(chosen)}", style })
+  }
+}
+
+table place_in_pad(direction: Direction) -> (Int, Int) {
+  :up    => (5, 1)
+  :left  => (0, 2)
+  :right => (11, 2)
+  :down  => (5, 3)
+}
+
+pub fn draw_pads(edit frame: Frame, trip: Trip) {
+  for effort in Effort.all {
+    left = Int(effort) * pad_width
+    height = effort.applied_to(trip.carrier.height) else {
+      frame.put(left + 5, 0, "no {effort.name}", palette.muted)
+      continue
+    }
+
+    frame.put(left + 5, 0, "{effort.name.upper_ascii()}: {height}", palette.strong)
+    for direction in Direction.all {
+      chosen = Bounce { direction, effort }
+      forecast = outcome.of(trip, :bounce(chosen))
+      tag = tag_style(forecast)
+      (x, y) = place_in_pad(direction)
+      frame.put(left + x, y, "{key_for(chosen)}", tag else palette.muted)
+      frame.append(" {forecast.preview()}", if tag is none { palette.muted } else { palette.plain })
+    }
+  }
+}
