@@ -1,6 +1,6 @@
 // A sitting at the game. This module knows nothing about the screen.
 import ./outcome { Outcome }
-import ./round { Round }
+import ./round { Round, Water }
 import ./trip { Move, Trip }
 
 pub type App {
@@ -10,6 +10,7 @@ pub type App {
   past: List<Frozen<Trip>> = [],
   // What came of the latest key.
   pub readonly news: Outcome? = none,
+  pub readonly undo_count: Size = 0,
 }
 
 pub fn App.new(take round: Round) -> App { App { trip: round.start, round } }
@@ -21,4 +22,24 @@ pub fn App.play(edit self, move: Move) {
   before = Frozen.of(@trip)
   @trip.play(move) catch _ { return }  // The news says why.
   @past.push(before)
+}
+
+pub fn App.undo(edit self) {
+  before = @past.pop() else return
+  @trip = before
+  @news = none
+  @undo_count += 1
+}
+
+pub fn App.restart(edit self) { self = App.new(@round) }
+
+table rougher(water: Water) -> Water {
+  :calm           => :brisk
+  :brisk or :wild => :wild
+}
+
+// A win earns rougher water. After the last river's number comes the first.
+pub fn App.next_river(edit self) {
+  water = if @trip.status is :won { rougher(@round.water) } else { @round.water }
+  self = App.new(Round.new(@round.number +% 1, water))
 }

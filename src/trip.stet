@@ -35,6 +35,12 @@ pub fn Trip.is_on_bank(self) -> Bool {
   @river.tile(@carrier.spot) is :land(place) and place.is_bank
 }
 
+// Tests whether every bounce that she could make ends in the water.
+pub fn Trip.is_stranded(self) -> Bool {
+  landings = bounce.all_bounces().filter_map(chosen => @carrier.next(chosen))
+  not landings.any(landing => @river.has_footing(landing.spot))
+}
+
 // How many cells she sees through the mist from the top of a bounce.
 pub table sight(height: Height) -> Int {
   1 => 2

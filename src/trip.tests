@@ -72,3 +72,11 @@ test "a higher bounce sees farther, and what was seen stays clear" {
   for move in [out(:higher), back(:same), back(:lower)] { trip.play(move) }
   expect trip.has_seen(Spot { x: 11, y: 0 }) and not trip.has_seen(Spot { x: 12, y: 0 })
 }
+
+test "she's stranded once she has sunk the only stone in reach" {
+  (line, is_stranded) = each(("H.1..9", true), ("H.2..9", false))
+  var trip = trip_on(line)
+  trip.play(out(:higher))
+  trip.play(out(:higher))
+  expect trip.is_stranded() == is_stranded
+}

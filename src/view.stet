@@ -10,7 +10,7 @@ import ./palette
 
 const pad_rows = 4
 
-// The map and the pads, with a line each for the status, the news, a gap and the other keys.
+// The map and the pads, with a line each for the status, the news, advice and the other keys.
 const screen_rows = grid.rows + pad_rows + 4
 
 pub fn show(edit app: App) {
@@ -37,10 +37,11 @@ fn game(edit app: App) {
   })
 
   ui.label(news(app), style: palette.strong)
-  ui.label("")
+  ui.label(advice(app))
   ui.canvas(height: :fixed(pad_rows), (edit frame) => keypad.draw_pads(edit frame, app.trip))
-  ui.label("arrows same height  space wait  q quit", style: palette.muted)
+  ui.label("arrows same height  space wait  u undo  R retry  N next  q quit", style: palette.muted)
   move_keys(edit app)
+  river_keys(edit app)
 }
 
 fn status_line(app: App) {
@@ -55,13 +56,35 @@ fn status_line(app: App) {
 }
 
 fn news(app: App) -> Text {
-  latest = app.news
-    else return "Take a letter to every ✉ and get back to ⌂. Press a key that's lit on the map."
-  if latest is :delivers(_) and app.trip.letters.is_empty() {
-    "{latest.report()} Now get home."
-  } else {
+  if app.news is some(latest) {
     latest.report()
+  } else {
+    "Take a letter to every ✉, and get back to ⌂."
   }
+}
+
+fn advice(app: App) -> Text {
+  match app.trip.status {
+    :won => "{score(app)} Press Enter for the next river."
+    :splashed => "Press u to undo that bounce, or R to start this river again."
+    :underway if app.trip.is_stranded() => "There's only water in reach. Press u to undo."
+    :underway if app.turns() == 0 => "Press a letter that's lit on the map to bounce there."
+    :underway if app.trip.letters.is_empty() => "The bag is empty. Get home on what's left!"
+    :underway => ""
+  }
+}
+
+fn score(app: App) -> Text {
+  over = app.turns() - app.round.tested_route.size
+  against_par = if over < 0 {
+    "{-over} under par"
+  } else if over > 0 {
+    "{over} over par"
+  } else {
+    "Right on par"
+  }
+
+  "{against_par}, with {app.undo_count.with_noun("undo", "undos")}."
 }
 
 table arrow(direction: Direction) -> tui.Key {
@@ -81,4 +104,12 @@ fn move_keys(edit app: App) {
   }
 
   if ui.is_pressed(:char(' ')) { app.play(:wait) }
+}
+
+// The keys that throw a trip away need Shift, since the letters around the pads get hit by mistake.
+fn river_keys(edit app: App) {
+  if ui.is_pressed(:char('u')) or ui.is_pressed(:backspace) { app.undo() }
+  if ui.is_pressed(:char('R')) { app.restart() }
+  if ui.is_pressed(:char('N')) { app.next_river() }
+  if app.trip.status is :won and ui.is_pressed(:enter) { app.next_river() }
 }

@@ -1,4 +1,5 @@
 import ./round { Round, Water }
+import ./trip
 
 // The game on a screen with no terminal.
 type Player { app: App, session: ui.Session }
@@ -70,4 +71,47 @@ test "a small terminal asks for room, and takes no blind moves" {
   expect player.press("k").contains("78 by 24") and player.app.turns() == 0
   _ = player.press("q")
   expect player.session.has_quit()
+}
+
+test "undo puts back the stones, the logs, the mail and the mist, a turn at a time" {
+  var player = Player.new(3, :wild), trips = List<trip.Trip>()
+  undo_key = each("u", "\x7f")
+  for key in player.winning_keys().chars {
+    trips.push(player.app.trip)
+    _ = player.press("{key}")
+  }
+
+  for earlier in reverse trips {
+    _ = player.press(undo_key)
+    expect player.app.trip == earlier
+  }
+
+  _ = player.press(undo_key)
+  expect player.app.turns() == 0 and player.app.undo_count == trips.size
+}
+
+test "a splash can be undone, and the win owns up to it" {
+  var player = Player.new()
+  expect player.press("h").contains("SPLASH!")
+  expect player.press("u{player.winning_keys()}").contains("Right on par, with 1 undo.")
+}
+
+test "R starts the same river afresh" {
+  var player = Player.new()
+  first = player.screen()
+  expect player.press("lluR") == first
+}
+
+test "the next river is rougher only after a win" {
+  var player = Player.new()
+  expect player.press("\r").contains("calm river 1")
+  expect player.press("N").contains("calm river 2")
+  for title in ["brisk river 3", "wild river 4", "wild river 5"] {
+    expect player.press("{player.winning_keys()}\r").contains(title)
+  }
+}
+
+test "the first river follows the last" {
+  var player = Player.new(u32.max_value())
+  expect player.press("N").contains("calm river 0")
 }
