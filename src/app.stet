@@ -1,4 +1,5 @@
 // A sitting at the game. This module knows nothing about the screen.
+import ./grid { Spot }
 import ./outcome { Outcome }
 import ./round { Round, Water }
 import ./trip { Move, Trip }
@@ -11,6 +12,8 @@ pub type App {
   // What came of the latest key.
   pub readonly news: Outcome? = none,
   pub readonly undo_count: Size = 0,
+  // A bounce is played at once, and then shown a cell at a time, so no key has to wait for it.
+  cells_to_fly: Size = 0,
 }
 
 pub fn App.new(take round: Round) -> App { App { trip: round.start, round } }
@@ -22,6 +25,23 @@ pub fn App.play(edit self, move: Move) {
   before = Frozen.of(@trip)
   @trip.play(move) catch _ { return }  // The news says why.
   @past.push(before)
+  @cells_to_fly = if move is :wait { 0 } else { @trip.carrier.height - 1 }
+}
+
+// While a bounce is being shown, returns the trip as it was at takeoff and the spot that she's
+// over.
+pub fn App.flight(self) -> (Frozen<Trip>, Spot)? {
+  if @cells_to_fly == 0 { return none }
+
+  before = @past.last() else panic("a flight follows a turn")
+  (from, to) = (before.carrier.spot, @trip.carrier.spot)
+  x = to.x - (to.x - from.x).sign() * @cells_to_fly
+  y = to.y - (to.y - from.y).sign() * @cells_to_fly
+  (before, Spot { x, y })
+}
+
+pub fn App.fly_on(edit self) {
+  if @cells_to_fly > 0 { @cells_to_fly -= 1 }
 }
 
 pub fn App.undo(edit self) {
@@ -29,6 +49,7 @@ pub fn App.undo(edit self) {
   @trip = before
   @news = none
   @undo_count += 1
+  @cells_to_fly = 0
 }
 
 pub fn App.restart(edit self) { self = App.new(@round) }

@@ -39,6 +39,10 @@ pub fn draw_carrier(edit frame: Frame, trip: Trip) {
   put(edit frame, spot, Run { text, style: palette.carrier })
 }
 
+pub fn draw_flying_carrier(edit frame: Frame, over: Spot) {
+  put(edit frame, over, Run { text: " @ ", style: palette.carrier })
+}
+
 // Puts one character at the side of a cell, where it won't cover a stone's strength or lean.
 pub fn tag(edit frame: Frame, trip: Trip, spot: Spot, mark: Run) {
   leans_left = trip.river.tile(spot) is :stone(stone) and stone.lean is :left

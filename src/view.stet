@@ -7,7 +7,9 @@ import ./chart
 import ./grid
 import ./keypad
 import ./palette
+import ./portrait
 
+const time_per_cell = 50ms
 const pad_rows = 4
 
 // The map and the pads, with a line each for the status, the news, advice and the other keys.
@@ -30,18 +32,32 @@ pub fn show(edit app: App) {
 
 fn game(edit app: App) {
   status_line(app)
-  ui.canvas(height: :fixed(grid.rows), (edit frame) => {
-    chart.draw_river(edit frame, app.trip)
-    keypad.tag_chart(edit frame, app.trip)
-    chart.draw_carrier(edit frame, app.trip)
-  })
-
+  river_map(edit app)
   ui.label(news(app), style: palette.strong)
   ui.label(advice(app))
-  ui.canvas(height: :fixed(pad_rows), (edit frame) => keypad.draw_pads(edit frame, app.trip))
+  ui.row(height: :fixed(pad_rows), () => {
+    portrait.show(app.trip)
+    ui.canvas((edit frame) => keypad.draw_pads(edit frame, app.trip))
+  })
+
   ui.label("arrows same height  space wait  u undo  R retry  N next  q quit", style: palette.muted)
   move_keys(edit app)
   river_keys(edit app)
+}
+
+fn river_map(edit app: App) {
+  if app.flight() is not none and ui.every("flight", time_per_cell) { app.fly_on() }
+
+  ui.canvas(height: :fixed(grid.rows), (edit frame) => {
+    if app.flight() is some((before, over)) {
+      chart.draw_river(edit frame, before)
+      chart.draw_flying_carrier(edit frame, over)
+    } else {
+      chart.draw_river(edit frame, app.trip)
+      keypad.tag_chart(edit frame, app.trip)
+      chart.draw_carrier(edit frame, app.trip)
+    }
+  })
 }
 
 fn status_line(app: App) {

@@ -115,3 +115,28 @@ test "the first river follows the last" {
   var player = Player.new(u32.max_value())
   expect player.press("N").contains("calm river 0")
 }
+
+// Returns the screen after this much time, with every timer given its turn.
+fn Player.watch(edit self, time: Duration) -> Text {
+  for _ in 0..time.ms() / time_per_cell.ms() {
+    @session.advance(time_per_cell)
+    _ = @screen()
+  }
+
+  @screen()
+}
+
+test "she's seen in the air before the stone takes her weight" {
+  var player = Player.new()
+  expect player.press("l").contains(" @  4 ")
+  expect player.watch(50ms).contains(" @2")
+}
+
+test "she keeps bouncing on a stone at no cost to it, and rests on a bank" {
+  var player = Player.new()
+  expect player.screen() == player.watch(350ms)
+  _ = player.press("l")
+  landed = player.app.trip
+  expect player.watch(100ms) != player.watch(350ms)
+  expect player.app.trip == landed
+}
