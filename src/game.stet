@@ -1,10 +1,10 @@
-// A sitting at the game. This module knows nothing about the screen.
+// An attempt at one river, with its history. This module knows nothing about the screen.
 import ./grid { Spot }
 import ./outcome { Outcome }
 import ./round { Round, Water }
 import ./trip { Move, Trip }
 
-pub type App {
+pub type Game {
   pub readonly round: Round,
   pub readonly trip: Trip,
   // The trip as it was before each turn so far.
@@ -16,11 +16,11 @@ pub type App {
   cells_to_fly: Size = 0,
 }
 
-pub fn App.new(take round: Round) -> App { App { trip: round.start, round } }
+pub fn Game.new(take round: Round) -> Game { Game { trip: round.start, round } }
 
-pub fn App.turns(self) -> Size { @past.size }
+pub fn Game.turns(self) -> Size { @past.size }
 
-pub fn App.play(edit self, move: Move) {
+pub fn Game.play(edit self, move: Move) {
   @news = outcome.of(@trip, move)
   before = Frozen.of(@trip)
   @trip.play(move) catch _ { return }  // The news says why.
@@ -30,7 +30,7 @@ pub fn App.play(edit self, move: Move) {
 
 // While a bounce is being shown, returns the trip as it was at takeoff and the spot that she's
 // over.
-pub fn App.flight(self) -> (Frozen<Trip>, Spot)? {
+pub fn Game.flight(self) -> (Frozen<Trip>, Spot)? {
   if @cells_to_fly == 0 { return none }
 
   before = @past.last() else panic("a flight follows a turn")
@@ -40,11 +40,11 @@ pub fn App.flight(self) -> (Frozen<Trip>, Spot)? {
   (before, Spot { x, y })
 }
 
-pub fn App.fly_on(edit self) {
+pub fn Game.fly_on(edit self) {
   if @cells_to_fly > 0 { @cells_to_fly -= 1 }
 }
 
-pub fn App.undo(edit self) {
+pub fn Game.undo(edit self) {
   before = @past.pop() else return
   @trip = before
   @news = none
@@ -52,7 +52,7 @@ pub fn App.undo(edit self) {
   @cells_to_fly = 0
 }
 
-pub fn App.restart(edit self) { self = App.new(@round) }
+pub fn Game.restart(edit self) { self = Game.new(@round) }
 
 table rougher(water: Water) -> Water {
   :calm           => :brisk
@@ -60,7 +60,7 @@ table rougher(water: Water) -> Water {
 }
 
 // A win earns rougher water. After the last river's number comes the first.
-pub fn App.next_river(edit self) {
+pub fn Game.next_river(edit self) {
   water = if @trip.status is :won { rougher(@round.water) } else { @round.water }
-  self = App.new(Round.new(@round.number +% 1, water))
+  self = Game.new(Round.new(@round.number +% 1, water))
 }
