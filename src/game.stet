@@ -44,6 +44,11 @@ pub fn Game.fly_on(edit self) {
   if @cells_to_fly > 0 { @cells_to_fly -= 1 }
 }
 
+// For a game that has only followed the tested route. Does nothing once that has ended.
+pub fn Game.follow_tested_route(edit self) {
+  if @round.tested_route.get(@turns()) is some(move) { @play(move) }
+}
+
 pub fn Game.undo(edit self) {
   before = @past.pop() else return
   @trip = before

@@ -6,6 +6,7 @@ import io
 import screen_io { ScreenIo }
 import terminal
 import extra/term_ui as ui
+import ./app { App }
 import ./game { Game }
 import ./round { Round, Water }
 import ./view
@@ -25,9 +26,9 @@ const random_rivers = 10_000
 const time_to_stop = 5s
 
 // Takes over the terminal, runs the view until it ends, and then puts the terminal back.
-fn run_on_screen(edit game: Game) -> ui.Ending {
+fn run_on_screen(edit app: App) -> ui.Ending {
   (ending, received) = terminal.full_screen(time_to_stop, screen => with ScreenIo = screen.io() {
-    ui.run(edit game, (edit draft, edit provider) => with ui.View = edit provider {
+    ui.run(edit app, (edit draft, edit provider) => with ui.View = edit provider {
       view.show(edit draft)
     })
   })
@@ -40,8 +41,8 @@ fn run_on_screen(edit game: Game) -> ui.Ending {
 fn main() -> u8 {
   options = cli.read<Options>("pogo") catch e { return cli.report(e) }
   number = options.river else u32(Random.below(random_rivers))
-  var game = Game.new(Round.new(number, options.water))
-  ending = run_on_screen(edit game) catch e {
+  var app = App { game: Game.new(Round.new(number, options.water)) }
+  ending = run_on_screen(edit app) catch e {
     return io.report(1, "pogo: can't use the terminal: {e}")
   }
 

@@ -1,21 +1,23 @@
 // What the screen shows, and what each key does.
 import extra/term_ui as ui
 import extra/tui
-import ./game { Game }
+import ./app { App }
 import ./bounce { Bounce, Direction }
 import ./chart
+import ./game { Game }
 import ./grid
 import ./keypad
 import ./palette
 import ./portrait
 
 const time_per_cell = 50ms
+const time_per_demo_turn = 700ms
 const pad_rows = 4
 
 // The map and the pads, with a line each for the status, the news, advice and the other keys.
 const screen_rows = grid.rows + pad_rows + 4
 
-pub fn show(edit game: Game) {
+pub fn show(edit app: App) {
   ui.with_size((columns, rows) => {
     if columns < chart.width or rows < screen_rows {
       ui.text(
@@ -23,26 +25,50 @@ pub fn show(edit game: Game) {
       )
     } else {
       margins = ((columns - chart.width) / 2, (rows - screen_rows) / 2)
-      ui.column(padding: margins, () => board(edit game))
+      ui.column(padding: margins, () => match app.mode {
+        :playing => play_screen(edit app)
+        :watching(_) => watch_screen(edit app)
+      })
     }
   })
 
   if ui.is_pressed(:char('q')) { ui.quit() }
 }
 
-fn board(edit game: Game) {
+fn play_screen(edit app: App) {
+  board(edit app.game, advice(app.game))
+  ui.label(
+    "space wait   u undo   R retry   N next river   V view route   q quit",
+    style: palette.muted,
+  )
+  move_keys(edit app.game)
+  river_keys(edit app.game)
+  if ui.is_pressed(:char('V')) { app.mode = :watching(Game.new(app.game.round)) }
+}
+
+fn watch_screen(edit app: App) {
+  if edit app.mode is :watching(demo) {
+    if ui.every("demo", time_per_demo_turn) { demo.follow_tested_route() }
+    board(edit demo, "You're watching the round trip that this river was built around.")
+  }
+
+  way_back(edit app)
+}
+
+fn way_back(edit app: App) {
+  ui.label("Enter or Esc back to your trip   q quit", style: palette.muted)
+  if ui.is_pressed(:enter) or ui.is_pressed(:escape) { app.mode = :playing }
+}
+
+fn board(edit game: Game, hint: Str) {
   status_line(game)
   river_map(edit game)
   ui.label(news(game), style: palette.strong)
-  ui.label(advice(game))
+  ui.label(hint)
   ui.row(height: :fixed(pad_rows), () => {
     portrait.show(game.trip)
     ui.canvas((edit frame) => keypad.draw_pads(edit frame, game.trip))
   })
-
-  ui.label("arrows same height  space wait  u undo  R retry  N next  q quit", style: palette.muted)
-  move_keys(edit game)
-  river_keys(edit game)
 }
 
 fn river_map(edit game: Game) {

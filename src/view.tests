@@ -2,14 +2,17 @@ import ./round { Round, Water }
 import ./trip
 
 // The game on a screen with no terminal.
-type Player { game: Game, session: ui.Session }
+type Player { app: App, session: ui.Session }
 
 fn Player.new(number: u32 = 1, water: Water = :calm) -> Player {
-  Player { game: Game.new(Round.new(number, water)), session: ui.Session.new((80, 24)) }
+  Player {
+    app: App { game: Game.new(Round.new(number, water)) },
+    session: ui.Session.new((80, 24)),
+  }
 }
 
 fn Player.screen(edit self) -> Text {
-  @session.render((edit provider) => with ui.View = edit provider { show(edit @game) }).text()
+  @session.render((edit provider) => with ui.View = edit provider { show(edit @app) }).text()
 }
 
 // Returns the screen after these keys.
@@ -19,7 +22,7 @@ fn Player.press(edit self, keys: Str) -> Text {
 }
 
 fn Player.winning_keys(self) -> Text {
-  @game.round.tested_route
+  @app.game.round.tested_route
     .map(move => match move {
       :bounce(chosen) => "{keypad.key_for(chosen)}"
       :wait => " "
@@ -39,18 +42,18 @@ test "each pad's keys go up, left, down and right at its height" {
   (index, dx, dy) = each((0, 0, -1), (1, -1, 0), (2, 0, 1), (3, 1, 0))
   var player = Player.new()
   _ = player.press("k")
-  from = player.game.trip.carrier.spot
+  from = player.app.game.trip.carrier.spot
   _ = player.press(keys[index..index + 1])
 
   // The higher bounces to the left would leave the map, so there she stays put.
-  expect player.game.trip.carrier.spot == (from.shifted(dx * distance, dy * distance) else from)
+  expect player.app.game.trip.carrier.spot == (from.shifted(dx * distance, dy * distance) else from)
 }
 
 test "the arrows keep the same height" {
   (arrow_key, letter) = each(("\x1b[A", "t"), ("\x1b[D", "f"), ("\x1b[B", "g"), ("\x1b[C", "h"))
   var by_arrow = Player.new(), by_letter = Player.new()
   expect by_arrow.press(arrow_key) == by_letter.press(letter)
-  expect by_arrow.game.turns() == 1 and by_arrow.game.trip == by_letter.game.trip
+  expect by_arrow.app.game.turns() == 1 and by_arrow.app.game.trip == by_letter.app.game.trip
 }
 
 test "waiting takes a turn, and a refused key says why and takes none" {
@@ -68,7 +71,7 @@ test "typing a river's tested route wins it" (number: u32, water: Water) {
 test "a small terminal asks for room, and takes no blind moves" {
   var player = Player.new()
   player.session.resize(each((77, 24), (80, 23)))
-  expect player.press("k").contains("78 by 24") and player.game.turns() == 0
+  expect player.press("k").contains("78 by 24") and player.app.game.turns() == 0
   _ = player.press("q")
   expect player.session.has_quit()
 }
@@ -77,17 +80,17 @@ test "undo puts back the stones, the logs, the mail and the mist, a turn at a ti
   var player = Player.new(3, :wild), trips = List<trip.Trip>()
   undo_key = each("u", "\x7f")
   for key in player.winning_keys().chars {
-    trips.push(player.game.trip)
+    trips.push(player.app.game.trip)
     _ = player.press("{key}")
   }
 
   for earlier in reverse trips {
     _ = player.press(undo_key)
-    expect player.game.trip == earlier
+    expect player.app.game.trip == earlier
   }
 
   _ = player.press(undo_key)
-  expect player.game.turns() == 0 and player.game.undo_count == trips.size
+  expect player.app.game.turns() == 0 and player.app.game.undo_count == trips.size
 }
 
 test "a splash can be undone, and the win owns up to it" {
@@ -136,7 +139,16 @@ test "she keeps bouncing on a stone at no cost to it, and rests on a bank" {
   var player = Player.new()
   expect player.screen() == player.watch(350ms)
   _ = player.press("l")
-  landed = player.game.trip
+  landed = player.app.game.trip
   expect player.watch(100ms) != player.watch(350ms)
-  expect player.game.trip == landed
+  expect player.app.game.trip == landed
+}
+
+test "V plays the tested route to a win, and leaves the player's trip alone" {
+  var player = Player.new()
+  _ = player.press("l")
+  mine = player.app.game.trip
+  _ = player.press("VhuN")
+  expect player.watch(30s).contains("Home and dry")
+  expect player.press("\r").contains("Turn 1,") and player.app.game.trip == mine
 }
