@@ -6,6 +6,7 @@ import ./bounce { Bounce, Direction }
 import ./chart
 import ./game { Game }
 import ./grid
+import ./help
 import ./keypad
 import ./palette
 import ./portrait
@@ -25,8 +26,10 @@ pub fn show(edit app: App) {
       )
     } else {
       margins = ((columns - chart.width) / 2, (rows - screen_rows) / 2)
-      ui.column(padding: margins, () => match app.mode {
+      ui.column(height: :fill, padding: margins, () => match app.mode {
         :playing => play_screen(edit app)
+        :reading_help => help_screen(edit app)
+        :confirming_quit => quit_screen(edit app)
         :watching(_) => watch_screen(edit app)
       })
     }
@@ -38,12 +41,24 @@ pub fn show(edit app: App) {
 fn play_screen(edit app: App) {
   board(edit app.game, advice(app.game))
   ui.label(
-    "space wait   u undo   R retry   N next river   V view route   q quit",
+    "space wait   u undo   R retry   N next river   V view route   ? help   q quit",
     style: palette.muted,
   )
   move_keys(edit app.game)
   river_keys(edit app.game)
+  if app.should_confirm_quit() and ui.is_pressed(:char('q')) { app.mode = :confirming_quit }
+  if ui.is_pressed(:char('?')) { app.mode = :reading_help }
   if ui.is_pressed(:char('V')) { app.mode = :watching(Game.new(app.game.round)) }
+}
+
+fn help_screen(edit app: App) {
+  help.show()
+  way_back(edit app)
+}
+
+fn quit_screen(edit app: App) {
+  board(edit app.game, "Abandon this trip? Press q again to quit.")
+  way_back(edit app)
 }
 
 fn watch_screen(edit app: App) {
@@ -110,7 +125,8 @@ fn advice(game: Game) -> Text {
     :won => "{score(game)} Press Enter for the next river."
     :splashed => "Press u to undo that bounce, or R to start this river again."
     :underway if game.trip.is_stranded() => "There's only water in reach. Press u to undo."
-    :underway if game.turns() == 0 => "Press a letter that's lit on the map to bounce there."
+    :underway if game.turns() == 0 =>
+      "Press a letter that's lit on the map to bounce there, or ? for the rules."
     :underway if game.trip.letters.is_empty() => "The bag is empty. Get home on what's left!"
     :underway => ""
   }

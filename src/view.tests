@@ -152,3 +152,30 @@ test "V plays the tested route to a win, and leaves the player's trip alone" {
   expect player.watch(30s).contains("Home and dry")
   expect player.press("\r").contains("Turn 1,") and player.app.game.trip == mine
 }
+
+test "? shows the whole of the rules, and takes no moves meanwhile" {
+  var player = Player.new()
+  first = player.screen()
+  rules = player.press("?l")
+  expect rules.contains("exactly that many cells") and not rules.contains("…")
+  expect player.press("\r") == first
+}
+
+test "one stray q doesn't abandon a trip" {
+  var player = Player.new()
+  expect player.press("lq").contains("Abandon this trip?") and not player.session.has_quit()
+  expect player.press("\rl").contains("Turn 2,")
+  _ = player.press("qq")
+  expect player.session.has_quit()
+}
+
+test "no run of keys cuts off any text" (number: u32, water: Water, choices: List<u8>) {
+  var player = Player.new(number, water)
+  _ = player.screen()
+  for choice in choices.first_items(60) {
+    if player.session.has_quit() { return }
+    events = player.session.active_events()
+    player.session.send_event(events[choice % events.size])
+    expect not player.screen().contains("…")
+  }
+}
