@@ -91,7 +91,7 @@ fn land_cell(trip: Trip, spot: Spot, place: Place) -> Run {
   } else if is_speckled(spot) {
     '"'
   } else {
-    ' '
+    '.'
   }
 
   Run {

@@ -39,3 +39,7 @@ test "a splash shows where she went in" {
   shown.play(leap)
   expect drawn(shown)[0].starts_with(` "    \@/`)
 }
+
+test "land can be told from water without color" {
+  expect drawn(Trip.new(river_of(["HH."]), corner, [:alder]))[0].starts_with(" @  .    ░")
+}
