@@ -41,6 +41,12 @@ pub spec fn is_one_bounce(from: Landing, to: Landing) -> Bool {
 pub fn Landing.next(self, bounce: Bounce) -> Landing? {
   claim if result is some(next) { is_one_bounce(self, next) }
 
+  spec wanted = @height + bounce.effort.lift
+  claim (result is not none)
+    == (1 <= wanted <= 4
+      and 0 <= @spot.x + bounce.direction.dx * wanted < grid.columns
+      and 0 <= @spot.y + bounce.direction.dy * wanted < grid.rows)
+
   height = try bounce.effort.applied_to(@height)
   spot = try @spot.shifted(bounce.direction.dx * height, bounce.direction.dy * height)
   Landing { spot, height }

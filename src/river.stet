@@ -88,6 +88,10 @@ pub fn River.downstream(self, spot: Spot) -> Spot? {
 
   claim if result is some(next) { @tile(next) is not :land(_) }
 
+  claim if @tile(spot) is not :sunken(_) and spot.shifted(0, 1) is some(below) {
+    (result is none) == (@tile(below) is :land(_))
+  }
+
   sideways = if @tile(spot) is :sunken(lean) { lean.dx } else { 0 }
   next = try spot.shifted(sideways, 1)
   if @tile(next) is :land(_) { none } else { next }
@@ -95,6 +99,10 @@ pub fn River.downstream(self, spot: Spot) -> Spot? {
 
 // Moves every log on by one turn, and lets new ones in at the top.
 pub fn River.drift(edit self) {
+  claim every log in old @logs {
+    if (old self).downstream(log) is some(next) { @logs.has(next) }
+  }
+
   claim every spot: Spot { @tile(spot) == (old self).tile(spot) }
 
   @logs = @logs.filter_map(log => @downstream(log))
