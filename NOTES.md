@@ -13,3 +13,15 @@
 5. The mist never hides a place that my next bounce could land on.
 6. I win only by getting home with every letter delivered, and lose only by landing in open water.
 7. Logs drift straight downstream, unless a sunken stone turns them.
+
+## Other rules that a player would notice
+- The game goes by turns. Between keys she's drawn bouncing, but no stone wears and no log moves.
+- She sets out at height 1, so her first bounce is 1 or 2 high.
+- A bounce that would leave the map is refused, and takes no turn.
+- A stone that shows 0 still takes one last landing.
+- Logs slip past a standing stone, and don't shield it from a landing. A log over a sunken stone is footing.
+- A log that's turned into an island or a bank is gone.
+- Mist that has cleared stays clear, unless the turn is undone. The places that she's heading for show through it.
+- Undo has no limit, and a win says how often it was used. A retry starts that count again.
+- Calm and brisk water have three islands, and wild water has four. Rougher water has fewer and weaker stones.
+- The same river number and water always give the same river.
