@@ -10,7 +10,18 @@ pub type Mode =
 
 pub data App { game: Game, mode: Mode = :playing }
 
-// q is next to the bounce keys, so it has to be pressed twice to abandon a trip.
-pub fn App.should_confirm_quit(self) -> Bool {
-  @mode is :playing and @game.turns() > 0 and @game.trip.status is :underway
+// Returns true if the program should end. q is next to the bounce keys, so it has to be pressed
+// twice to abandon a trip, whatever the screen is showing.
+pub fn App.ask_to_quit(edit self) -> Bool {
+  spec has_trip_to_lose = (old @game).turns() > 0 and (old @game).trip.status is :underway
+  claim result == (old @mode is :confirming_quit or not has_trip_to_lose)
+  claim result or @mode is :confirming_quit
+  claim identical(@game, old @game)
+
+  if @mode is :confirming_quit or @game.turns() == 0 or @game.trip.status is not :underway {
+    return true
+  }
+
+  @mode = :confirming_quit
+  false
 }

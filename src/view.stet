@@ -14,16 +14,18 @@ import ./portrait
 const time_per_cell = 50ms
 const time_per_demo_turn = 700ms
 const pad_rows = 4
+const quit_question = "Abandon this trip? Press q again to quit."
 
 // The map and the pads, with a line each for the status, the news, advice and the other keys.
 const screen_rows = grid.rows + pad_rows + 4
 
 pub fn show(edit app: App) {
+  // No screen has a way out of its own.
+  claim before ui.quit() { App.ask_to_quit returned true }
+
   ui.with_size((columns, rows) => {
     if columns < chart.width or rows < screen_rows {
-      ui.text(
-        "The river needs a terminal of {chart.width} by {screen_rows}. Enlarge it, or press q to quit."
-      )
+      cramped_screen(edit app)
     } else {
       margins = ((columns - chart.width) / 2, (rows - screen_rows) / 2)
       ui.column(height: :fill, padding: margins, () => match app.mode {
@@ -35,7 +37,18 @@ pub fn show(edit app: App) {
     }
   })
 
-  if ui.is_pressed(:char('q')) { ui.quit() }
+  if ui.is_pressed(:char('q')) and app.ask_to_quit() { ui.quit() }
+}
+
+fn cramped_screen(edit app: App) {
+  if app.mode is :confirming_quit {
+    ui.text(quit_question)
+    way_back(edit app)
+  } else {
+    ui.text(
+      "The river needs a terminal of {chart.width} by {screen_rows}. Enlarge it, or press q to quit."
+    )
+  }
 }
 
 fn play_screen(edit app: App) {
@@ -46,7 +59,6 @@ fn play_screen(edit app: App) {
   )
   move_keys(edit app.game)
   river_keys(edit app.game)
-  if app.should_confirm_quit() and ui.is_pressed(:char('q')) { app.mode = :confirming_quit }
   if ui.is_pressed(:char('?')) { app.mode = :reading_help }
   if ui.is_pressed(:char('V')) { app.mode = :watching(Game.new(app.game.round)) }
 }
@@ -57,7 +69,7 @@ fn help_screen(edit app: App) {
 }
 
 fn quit_screen(edit app: App) {
-  board(edit app.game, "Abandon this trip? Press q again to quit.")
+  board(edit app.game, quit_question)
   way_back(edit app)
 }
 

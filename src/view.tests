@@ -169,6 +169,42 @@ test "one stray q doesn't abandon a trip" {
   expect player.session.has_quit()
 }
 
+test "one q doesn't abandon a trip from the rules or the replay, even once that has been won" {
+  var player = Player.new()
+  _ = player.press("ll")
+  mine = player.app.game.trip
+  page = each("?", "V")
+  _ = player.press(page)
+  _ = player.watch(each(0s, 30s))
+  expect player.press("q").contains("Abandon this trip?") and not player.session.has_quit()
+
+  // Going back withdraws the first q.
+  expect player.press("\r").contains("u undo") and player.app.game.trip == mine
+  expect player.press("{page}q").contains("Abandon this trip?") and not player.session.has_quit()
+  _ = player.press("q")
+  expect player.session.has_quit()
+}
+
+test "one q doesn't abandon a trip on a terminal that has become too small" {
+  var player = Player.new()
+  _ = player.press(each("ll", "ll?", "llV"))
+  player.session.resize((60, 20))
+  expect player.press("q").contains("Abandon this trip?") and not player.session.has_quit()
+  expect player.press("\r").contains("78 by 24")
+  expect player.press("q").contains("Abandon this trip?") and not player.session.has_quit()
+  _ = player.press("q")
+  expect player.session.has_quit()
+}
+
+test "one q quits from any page before a trip has begun, or after it has ended" {
+  var player = Player.new()
+  _ = player.press(each("", "lu", "h", player.winning_keys()))
+  _ = player.press(each("", "?", "V"))
+  _ = player.watch(1s)
+  _ = player.press("q")
+  expect player.session.has_quit()
+}
+
 test "no run of keys cuts off any text" (number: u32, water: Water, choices: List<u8>) {
   var player = Player.new(number, water)
   _ = player.screen()
