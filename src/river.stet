@@ -30,8 +30,9 @@ pub type Tile = water | land(Place) | stone(Stone) | sunken(Lean)
 // Returns what a landing from this height leaves of the stone.
 pub fn Stone.struck(self, height: Height) -> Tile {
   claim (result is :sunken(_)) == (height > @strength)
+  claim if result is :sunken(toppled) { toppled == @lean }
   claim if height <= @strength {
-    result is :stone(worn) and worn.strength == @strength - height
+    result is :stone(worn) and worn.strength == @strength - height and worn.lean == @lean
   }
 
   strength = Strength.of(@strength - height) else return :sunken(@lean)

@@ -57,6 +57,16 @@ test "sinking a stone moves the current below it, but not the logs that have pas
   expect river.logs == [at(1, 3), at(2, 2)]
 }
 
+test "a stone that's worn down first still turns logs the way that it leaned" {
+  (lean, column) = each((Lean.left, 0), (Lean.right, 2))
+  var river = flowing([], 2)
+  river.put(at(1, 1), :stone(Stone { strength: 3, lean }))
+  river.strike(at(1, 1), 2)
+  river.strike(at(1, 1), 2)
+  river.drift()
+  expect river.logs == [at(column, 2), at(1, 1)]
+}
+
 test "a log that runs aground is gone" { expect flowing(["", "", ".A"], 4).logs.is_empty() }
 
 test "logs leave at the bottom, and don't pile up" {

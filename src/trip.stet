@@ -81,7 +81,7 @@ pub fn Trip.play(edit self, move: Move) {
   claim if move is :wait { @carrier == old @carrier and @status == old @status }
 
   // A stone sinks exactly when she lands on it from higher than its strength. A landing that it
-  // survives costs it that height, and no other tile changes.
+  // survives costs it that height. It keeps its lean either way, and no other tile changes.
   claim every spot: Spot {
     if succeeds
         and move is :bounce(_)
@@ -90,7 +90,9 @@ pub fn Trip.play(edit self, move: Move) {
       if @carrier.height > stone.strength {
         @river.tile(spot) == :sunken(stone.lean)
       } else {
-        @river.tile(spot) is :stone(worn) and worn.strength == stone.strength - @carrier.height
+        @river.tile(spot) is :stone(worn)
+          and worn.strength == stone.strength - @carrier.height
+          and worn.lean == stone.lean
       }
     } else {
       @river.tile(spot) == (old @river).tile(spot)
