@@ -75,35 +75,46 @@ pub fn River.strike(edit self, spot: Spot, height: Height) {
   if @tile(spot) is :stone(stone) { @put(spot, stone.struck(height)) }
 }
 
+// A log goes one cell straight downstream, unless a sunken stone turns it aside, and never ashore.
+spec fn River.carries(self, from: Spot, to: Spot) -> Bool {
+  to.y == from.y + 1
+    and @tile(to) is not :land(_)
+    and to.x - from.x == match @tile(from) {
+      :sunken(:left) => -1
+      :sunken(:right) => 1
+      else => 0
+    }
+}
+
 // Returns where a log at this spot goes next, or none if it runs aground or leaves the map. Logs
 // slip past a stone that's still standing.
 pub fn River.downstream(self, spot: Spot) -> Spot? {
-  claim if result is some(next) {
-    next.y == spot.y + 1
-      and next.x - spot.x == match @tile(spot) {
-        :sunken(:left) => -1
-        :sunken(:right) => 1
-        else => 0
-      }
-  }
-
-  claim if result is some(next) { @tile(next) is not :land(_) }
-
-  claim if @tile(spot) is not :sunken(_) and spot.shifted(0, 1) is some(below) {
-    (result is none) == (@tile(below) is :land(_))
-  }
+  claim every next: Spot { (result == next) == @carries(spot, next) }
 
   sideways = if @tile(spot) is :sunken(lean) { lean.dx } else { 0 }
   next = try spot.shifted(sideways, 1)
   if @tile(next) is :land(_) { none } else { next }
 }
 
+// The logs are exactly those of `before`, each carried one cell over the tiles as they lie now, and
+// those that were due at the top. Each current is one turn further on.
+pub spec fn River.has_drifted_once(self, before: River) -> Bool {
+  (every spot: Spot {
+    @logs.has(spot)
+      == ((any log in before.logs { @carries(log, spot) })
+        or (spot.y == 0
+          and any current in before.currents { current.column == spot.x and current.phase < 2 }))
+  })
+    and @currents.size == before.currents.size
+    and every index, current in before.currents {
+      @currents[index].column == current.column
+        and @currents[index].phase == (current.phase + 1) % 5
+    }
+}
+
 // Moves every log on by one turn, and lets new ones in at the top.
 pub fn River.drift(edit self) {
-  claim every log in old @logs {
-    if (old self).downstream(log) is some(next) { @logs.has(next) }
-  }
-
+  claim @has_drifted_once(old self)
   claim every spot: Spot { @tile(spot) == (old self).tile(spot) }
 
   @logs = @logs.filter_map(log => @downstream(log))

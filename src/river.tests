@@ -69,6 +69,10 @@ test "a stone that's worn down first still turns logs the way that it leaned" {
 
 test "a log that runs aground is gone" { expect flowing(["", "", ".A"], 4).logs.is_empty() }
 
+test "a log that's turned into an island or a bank is gone" {
+  expect flowing(each([".<", "H.."], [".>", "..A"]), 3).logs.is_empty()
+}
+
 test "logs leave at the bottom, and don't pile up" {
   expect flowing([], 1000).logs == flowing([], 20).logs
 }

@@ -99,6 +99,9 @@ pub fn Trip.play(edit self, move: Move) {
     }
   }
 
+  // The logs move once in every turn, and a stone that she has just sunk already turns them.
+  claim if succeeds { @river.has_drifted_once(old @river) }
+
   // A letter leaves the bag exactly when she lands at its address.
   claim every place: Place {
     @letters.has(place)

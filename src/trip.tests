@@ -44,6 +44,15 @@ test "she can wait on either bank while the logs drift" {
   expect trip.status is :underway
 }
 
+test "the logs move one cell a turn, whether she waits, lands or splashes" {
+  var water = river_of(["H5"])
+  water.add_current(4, 1)
+  water.drift()
+  var trip = Trip.new(water, Spot { x: 0, y: 0 }, [:alder])
+  trip.play(each(Move.wait, out(:same), out(:higher)))
+  expect trip.river.logs == [Spot { x: 4, y: 1 }]
+}
+
 test "she can't wait on a stone or an island" {
   var trip = trip_on(each("H5", "HA"))
   trip.play(out(:same))
