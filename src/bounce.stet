@@ -37,9 +37,27 @@ pub spec fn is_one_bounce(from: Landing, to: Landing) -> Bool {
     and (to.spot.x - from.spot.x).abs() + (to.spot.y - from.spot.y).abs() == to.height
 }
 
+// This spells the directions and efforts out, so that it also checks their tables.
+pub spec fn is_as_asked(bounce: Bounce, from: Landing, to: Landing) -> Bool {
+  goes_that_way = match bounce.direction {
+    :up => to.spot.y < from.spot.y
+    :left => to.spot.x < from.spot.x
+    :down => to.spot.y > from.spot.y
+    :right => to.spot.x > from.spot.x
+  }
+
+  goes_that_way and match bounce.effort {
+    :lower => to.height < from.height
+    :same => to.height == from.height
+    :higher => to.height > from.height
+  }
+}
+
 // Returns none if there's no such height, or if the bounce would leave the map.
 pub fn Landing.next(self, bounce: Bounce) -> Landing? {
-  claim if result is some(next) { is_one_bounce(self, next) }
+  claim if result is some(next) {
+    is_one_bounce(self, next) and is_as_asked(bounce, self, next)
+  }
 
   spec wanted = @height + bounce.effort.lift
   claim (result is not none)

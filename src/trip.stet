@@ -1,6 +1,6 @@
 // One carrier's round, turn by turn. In a turn she lands first and the logs drift afterward, so
 // what the map shows is what she lands on.
-import ./bounce { Bounce, Height, Landing, is_one_bounce }
+import ./bounce { Bounce, Height, Landing, is_as_asked, is_one_bounce }
 import ./grid { Spot }
 import ./river { Place, River }
 
@@ -66,6 +66,13 @@ pub proof fn never_bounces_blind(trip: Trip, chosen: Bounce) {
   claim if trip.carrier.next(chosen) is some(landing) { trip.has_seen(landing.spot) }
 }
 
+pub proof fn higher_bounces_see_farther(low: Landing, high: Landing, spot: Spot) {
+  require low.spot == high.spot and low.height < high.height
+
+  claim sight(low.height) < sight(high.height)
+  claim if is_in_sight(low, spot) { is_in_sight(high, spot) }
+}
+
 // Plays one turn, or fails with a Refusal. Nothing else changes a trip.
 pub fn Trip.play(edit self, move: Move) {
   claim if fails { identical(self, old self) }
@@ -78,6 +85,7 @@ pub fn Trip.play(edit self, move: Move) {
     })
 
   claim if succeeds and move is :bounce(_) { is_one_bounce(old @carrier, @carrier) }
+  claim if succeeds and move is :bounce(chosen) { is_as_asked(chosen, old @carrier, @carrier) }
   claim if move is :wait { @carrier == old @carrier and @status == old @status }
 
   // A stone sinks exactly when she lands on it from higher than its strength. A landing that it
@@ -117,6 +125,11 @@ pub fn Trip.play(edit self, move: Move) {
 
   claim if succeeds and move is :bounce(_) {
     (@status is :won) == (@letters.is_empty() and @river.tile(@carrier.spot) == :land(:home))
+  }
+
+  // The mist never comes back, and it clears only where she can see from her new landing.
+  claim every spot: Spot {
+    @has_seen(spot) == ((old self).has_seen(spot) or is_in_sight(@carrier, spot))
   }
 
   if @status is not :underway { fail Refusal.trip_is_over }

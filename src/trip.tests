@@ -82,6 +82,16 @@ test "a higher bounce sees farther, and what was seen stays clear" {
   expect trip.has_seen(Spot { x: 11, y: 0 }) and not trip.has_seen(Spot { x: 12, y: 0 })
 }
 
+test "she sees twice her height in each direction" {
+  height: Height = each(1, 2, 3, 4)
+  direction = each(bounce.Direction.all)
+  from = Landing { spot: Spot { x: 12, y: if direction is :up { 15 } else { 0 } }, height }
+  for distance in 0..12 {
+    spot = Spot { x: 12 + direction.dx * distance, y: from.spot.y + direction.dy * distance }
+    expect is_in_sight(from, spot) == (distance <= 2 * height)
+  }
+}
+
 test "she's stranded once she has sunk the only stone in reach" {
   (line, is_stranded) = each(("H.1..9", true), ("H.2..9", false))
   var trip = trip_on(line)
