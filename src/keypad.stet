@@ -26,6 +26,14 @@ table tag_style(result: Outcome) -> Style? {
   :delivers(_) or :wins                      => palette.goal_key
 }
 
+// The warning color is on every key that sinks a stone, and on no other.
+claim every forecast: Outcome {
+  (tag_style(forecast) == palette.sinking_key) == (forecast is :sinks_stone(_))
+}
+
+// A key that's lit never drops her in the water.
+claim tag_style(:splashes) is none
+
 // Marks each piece of footing that's in reach with the key that lands on it.
 pub fn tag_chart(edit frame: Frame, trip: Trip) {
   for chosen in bounce.all_bounces() {

@@ -26,3 +26,10 @@ test "a log bridges a sunken stone, but doesn't shield a standing one" {
   expect leap_into_current("H..") == :rides_log and leap_into_current("H.>") == :rides_log
   expect leap_into_current("H.1") == :sinks_stone(true)
 }
+
+test "the news tells what became of a stone" {
+  expect leap_onto("H.5").report().contains("a strength of 3 left")
+  expect leap_onto("H.2").report().contains("One more landing will sink it")
+  expect leap_onto("H.1").report().contains("the stone sinks")
+  expect leap_into_current("H.1").report().contains("turns the current")
+}
