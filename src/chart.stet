@@ -13,13 +13,7 @@ pub const width = grid.columns * cell_width
 pub fn draw_river(edit frame: Frame, trip: Trip) {
   channels = trip.river.channels()
   for spot in grid.all_spots() {
-    cell = if trip.has_seen(spot) {
-      clear_cell(trip, spot, channels.has(spot))
-    } else {
-      misty_cell(trip, spot)
-    }
-
-    put(edit frame, spot, cell)
+    put(edit frame, spot, cell_at(trip, spot, channels.has(spot)))
   }
 }
 
@@ -52,6 +46,38 @@ pub fn tag(edit frame: Frame, trip: Trip, spot: Spot, mark: Run) {
 
 fn put(edit frame: Frame, spot: Spot, cell: Run) {
   frame.put(spot.x * cell_width, spot.y, cell.text, cell.style)
+}
+
+fn cell_at(trip: Trip, spot: Spot, is_in_current: Bool) -> Run {
+  spec tile = trip.river.tile(spot)
+  spec has_log = trip.river.logs.has(spot)
+
+  // A stone in sight shows its strength, and its lean if it would turn a current or a log.
+  claim if trip.has_seen(spot) and tile is :stone(stone) {
+    result.text.contains("{stone.strength}")
+      and result.text.starts_with("<") == (stone.lean is :left and (is_in_current or has_log))
+      and result.text.ends_with(">") == (stone.lean is :right and (is_in_current or has_log))
+  }
+
+  // Where only a log would save her, one is drawn exactly if it's there.
+  claim if trip.has_seen(spot) and tile is :water | :sunken(_) {
+    result.text.starts_with("║") == has_log
+  }
+
+  // The mist gives away nothing that's in the water.
+  claim if not trip.has_seen(spot) and tile is not :land(_) {
+    result.text == "░░░" and result.style == palette.mist
+  }
+
+  // The signs of the places that she's heading for show, in the mist or out of it.
+  claim if tile is :land(place) and has_sign(place, spot) {
+    match place {
+      :home => if trip.letters.is_empty() { result.text == " ⌂ " }
+      else => (result.text == " ✉ ") == trip.letters.has(place)
+    }
+  }
+
+  if trip.has_seen(spot) { clear_cell(trip, spot, is_in_current) } else { misty_cell(trip, spot) }
 }
 
 // She knows where her letters go and where home is, however thick the mist.

@@ -1,4 +1,6 @@
 import ./bounce { Bounce }
+import ./glyphs { Glyph, Glyphs }
+import ./river { Lean, River }
 import ./sketch { river_of }
 
 const corner = Spot { x: 0, y: 0 }
@@ -42,4 +44,109 @@ test "a splash shows where she went in" {
 
 test "land can be told from water without color" {
   expect drawn(Trip.new(river_of(["HH."]), corner, [:alder]))[0].starts_with(" @  .    ░")
+}
+
+fn charted(shown: Trip) -> Frame {
+  var frame = Frame.new((width, grid.rows))
+  draw_river(edit frame, shown)
+  frame
+}
+
+type Flow = still | current | log
+
+const beside = Spot { x: 1, y: 0 }
+
+// She's on the bank, with this tile beside her.
+fn trip_beside(tile: river.Tile, flow: Flow) -> Trip {
+  var water = river_of(["H"])
+  water.put(beside, tile)
+  if flow is not :still { water.add_current(beside.x, 0) }
+  if flow is :log { water.drift() }
+  Trip.new(water, corner, [:alder])
+}
+
+// Returns a cell as it's drawn, and then with a key's letter on it.
+fn bare_and_tagged(tile: river.Tile, flow: Flow) -> (Text, Text) {
+  shown = trip_beside(tile, flow)
+  var frame = charted(shown)
+  bare = Glyphs(frame).text(beside)
+  tag(edit frame, shown, beside, Run { text: "h" })
+  (bare, Glyphs(frame).text(beside))
+}
+
+test "a stone shows its strength and its lean, and a key's letter covers neither" {
+  strength = each(0..10)
+  (lean, flow, bare, tagged) = each(
+    (Lean.left, Flow.still, " # ", " #h"),
+    (Lean.left, Flow.current, "<# ", "<#h"),
+    (Lean.left, Flow.log, "<#║", "<#h"),
+    (Lean.right, Flow.still, " # ", "h# "),
+    (Lean.right, Flow.current, " #>", "h#>"),
+    (Lean.right, Flow.log, "║#>", "h#>"),
+  )
+
+  expect bare_and_tagged(:stone(Stone { strength, lean }), flow)
+    == (bare.replace("#", "{strength}"), tagged.replace("#", "{strength}"))
+}
+
+test bare_and_tagged {
+  :water, :still            => ("   ", "h  ")
+  :water, :current          => (" ¦ ", "h¦ ")
+  :water, :log              => ("║║║", "h║║")
+  :sunken(:left), :still    => (" ↙ ", "h↙ ")
+  :sunken(:left), :current  => (" ↙ ", "h↙ ")
+  :sunken(:left), :log      => ("║↙║", "h↙║")
+  :sunken(:right), :still   => (" ↘ ", "h↘ ")
+  :sunken(:right), :current => (" ↘ ", "h↘ ")
+  :sunken(:right), :log     => ("║↘║", "h↘║")
+}
+
+// Both banks and two islands, with her on a stone that's out of sight of them all.
+fn in_midstream(take letters: List<Place>) -> Trip {
+  var water = river_of(["....A...B", "", "", "", "", "", "", "", ".............9"])
+  for y in 0..grid.rows {
+    water.put(Spot { x: 0, y }, :land(:home))
+    water.put(Spot { x: 25, y }, :land(:far_bank))
+  }
+
+  Trip.new(water, Spot { x: 13, y: 8 }, letters)
+}
+
+// Returns each place that shows through the mist, with its sign.
+fn signs_in_mist(take letters: List<Place>) -> List<(Place, Text)> {
+  shown = in_midstream(letters)
+  map = Glyphs(charted(shown))
+  var signs = List<(Place, Text)>()
+  for spot in grid.all_spots() {
+    if shown.river.tile(spot) is :land(place) and map.text(spot) != "░░░" {
+      signs.push_unique((place, map.text(spot)))
+    }
+  }
+
+  signs
+}
+
+test "the mist shows the addresses that are left, and home once there are none" {
+  expect signs_in_mist([:alder, :far_bank]) == [(Place.alder, " ✉ "), (Place.far_bank, " ✉ ")]
+  expect signs_in_mist([:badger]) == [(Place.badger, " ✉ ")]
+  expect signs_in_mist([]) == [(Place.home, " ⌂ ")]
+}
+
+test "the last delivery ticks off its island, and lights up home" {
+  var shown = Trip.new(river_of(["", "H.A"]), Spot { x: 0, y: 1 }, [:alder])
+  (home, island) = (Spot { x: 0, y: 1 }, Spot { x: 2, y: 1 })
+  before = Glyphs(charted(shown))
+  expect before.cell(home)[1] == Glyph { symbol: '⌂', style: palette.grass }
+  expect before.cell(island)[1] == Glyph { symbol: '✉', style: palette.address }
+  shown.play(leap)
+  after = Glyphs(charted(shown))
+  expect after.cell(home)[1] == Glyph { symbol: '⌂', style: palette.address }
+  expect after.cell(island)[1] == Glyph { symbol: '✓', style: palette.grass }
+}
+
+test "a stone that sinks beneath her shows the way that it fell" {
+  (lean, text) = each((Lean.left, " @↙"), (Lean.right, " @↘"))
+  var shown = trip_beside(:stone(Stone { strength: 0, lean }), :still)
+  shown.play(:bounce(Bounce { direction: :right, effort: :same }))
+  expect drawn(shown)[0].contains(text)
 }
