@@ -1,3 +1,5 @@
+import ./glyphs { Glyphs }
+import ./grid { Spot }
 import ./round { Round, Water }
 import ./trip
 
@@ -11,9 +13,14 @@ fn Player.new(number: u32 = 1, water: Water = :calm) -> Player {
   }
 }
 
-fn Player.screen(edit self) -> Text {
-  @session.render((edit provider) => with ui.View = edit provider { show(edit @app) }).text()
+fn Player.frame(edit self) -> tui.Frame {
+  @session.render((edit provider) => with ui.View = edit provider { show(edit @app) })
 }
+
+fn Player.screen(edit self) -> Text { @frame().text() }
+
+// The map is inside a margin, and below the status line.
+fn Player.map(edit self) -> Glyphs { Glyphs(@frame(), left: 1, top: 1) }
 
 // Returns the screen after these keys.
 fn Player.press(edit self, keys: Str) -> Text {
@@ -214,4 +221,81 @@ test "no run of keys cuts off any text" (number: u32, water: Water, choices: Lis
     player.session.send_event(events[choice % events.size])
     expect not player.screen().contains("…")
   }
+}
+
+// Works out which key lands on a spot from the pads in README.md, and not from the game's tables.
+fn key_that_reaches(from: bounce.Landing, spot: Spot) -> Char? {
+  for (keys, lift) in [("wasd", -1), ("tfgh", 0), ("ijkl", 1)] {
+    height = from.height + lift
+    if height is not 1..=4 { continue }
+    offsets = [(0, -height), (-height, 0), (0, height), (height, 0)]
+    index = offsets.find((spot.x - from.spot.x, spot.y - from.spot.y)) else continue
+    return Char(keys[index])
+  }
+
+  none
+}
+
+// Compares every cell on the screen with the trip.
+fn Player.expect_true_map(edit self) {
+  map = @map()
+  now = @app.game.trip
+  for spot in grid.all_spots() {
+    (tile, has_log) = (now.river.tile(spot), now.river.logs.has(spot))
+    text = map.text(spot)
+    expect text.contains("@") == (spot == now.carrier.spot)
+    if not now.has_seen(spot) {
+      expect text == "░░░" or (tile is :land(_) and text is " ✉ " | " ⌂ ")
+    } else {
+      digits = text.chars.filter_map(symbol => symbol.to_digit(10)).map(digit => Int(digit))
+      expect digits == if tile is :stone(stone) { [Int(stone.strength)] } else { [] }
+      expect text.contains("║") == (has_log and spot != now.carrier.spot) or tile is :stone(_)
+      expect not text.contains("░")
+    }
+
+    can_land = now.status is :underway and (has_log or tile is :land(_) | :stone(_))
+    lit = map.cell(spot).first_where(glyph => glyph.symbol is 'a'..='z')
+    expect lit?.symbol == if can_land { key_that_reaches(now.carrier, spot) } else { none }
+    if lit is some(key) {
+      will_sink = tile is :stone(stone) and spot.steps_to(now.carrier.spot) > stone.strength
+      expect (key.style == palette.sinking_key) == will_sink
+    }
+  }
+}
+
+test "the map and the status line are true after every turn of a trip" (number: u32, water: Water) {
+  var player = Player.new(number, water)
+  player.expect_true_map()
+  keys = player.winning_keys().char_list()
+  for index, key in keys {
+    _ = player.press("{key}")
+    status = copy player.watch(150ms).lines()[0]
+    now = player.app.game.trip
+    expect status.contains("Height {now.carrier.height}   Turn {index + 1}, par {keys.size}")
+    expect status.count("✉") == now.letters.size
+    player.expect_true_map()
+  }
+}
+
+test "a bounce is shown over each cell on its way, with no keys lit until she lands" {
+  (key, dx, dy) = each(("i", 0, -1), ("j", -1, 0), ("k", 0, 1), ("l", 1, 0))
+  var player = Player.new()
+  _ = player.press("ll")
+  from = player.app.game.trip.carrier.spot
+  _ = player.press(key)
+  for flown in 1..=3 {
+    map = player.map()
+    expect grid.all_spots().filter(spot => map.text(spot).contains("@"))
+      == [Spot { x: from.x + dx * flown, y: from.y + dy * flown }]
+    expect grid.all_spots().all(spot => map.cell(spot).all(glyph => glyph.symbol is not 'a'..='z'))
+    _ = player.watch(time_per_cell)
+  }
+
+  player.expect_true_map()
+}
+
+test "the map is true at once after a wait, an undo or a retry, even in mid-air" {
+  var player = Player.new()
+  _ = player.press(each("k ", "lu", "llu", "llR", "llN"))
+  player.expect_true_map()
 }
