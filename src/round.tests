@@ -67,3 +67,43 @@ test "a number always gives the same river, and the next gives another" {
   expect Round.new(7, :brisk) == Round.new(7, :brisk)
   expect Round.new(7, :brisk).start != Round.new(8, :brisk).start
 }
+
+test "she sets out from home with a letter for every other place" (number: u32, water: Water) {
+  start = Round.new(number, water).start
+  expect start.river.tile(start.carrier.spot) == :land(:home) and start.carrier.height == 1
+  on_the_map =
+    Place.all.filter(place => grid.all_spots().any(spot => start.river.tile(spot) == :land(place)))
+  expect on_the_map == [Place.home] + start.letters
+  expect on_the_map.count(place => not place.is_bank) == if water is :wild { 4 } else { 3 }
+}
+
+fn strengths(round: Round) -> List<Int> {
+  grid.all_spots().filter_map(spot => if round.start.river.tile(spot) is :stone(stone) {
+    Int(stone.strength)
+  } else {
+    none
+  })
+}
+
+test "rougher water has fewer stones, and weaker ones on average" {
+  (gentler, rougher) = each((Water.calm, Water.brisk), (Water.brisk, Water.wild))
+  numbers = List.filled_by(100, index => u32(index))
+  many = numbers.flat_map(number => strengths(Round.new(number, gentler)))
+  few = numbers.flat_map(number => strengths(Round.new(number, rougher)))
+  expect few.size < many.size
+  expect F64(few.sum()) / F64(few.size) < F64(many.sum()) / F64(many.size)
+}
+
+// Returns a river's par, its number of stones and their total strength.
+fn vital_statistics(number: u32, water: Water) -> (Int, Int, Int) {
+  round = Round.new(number, water)
+  stones = strengths(round)
+  (round.tested_route.size, stones.size, stones.sum())
+}
+
+// Players remember and share river numbers. If these change, so has the river that a number gives.
+test vital_statistics {
+  1, :calm  => (26, 38, 114)
+  7, :brisk => (25, 25, 53)
+  42, :wild => (34, 19, 53)
+}
