@@ -21,6 +21,13 @@ pub fn Game.new(take round: Round) -> Game { Game { trip: round.start, round } }
 pub fn Game.turns(self) -> Size { @past.size }
 
 pub fn Game.play(edit self, move: Move) {
+  // A turn is remembered for undo. A move that's refused takes no turn.
+  claim if @news is some(:refused(_)) {
+    identical(@past, old @past) and identical(@trip, old @trip)
+  } else {
+    identical(@past, old @past + [Frozen.of(old @trip)])
+  }
+
   @news = outcome.of(@trip, move)
   before = Frozen.of(@trip)
   @trip.play(move) catch _ { return }  // The news says why.
@@ -50,6 +57,12 @@ pub fn Game.follow_tested_route(edit self) {
 }
 
 pub fn Game.undo(edit self) {
+  claim if (old @past).is_empty() {
+    identical(self, old self)
+  } else {
+    identical(old @past, @past + [Frozen.of(@trip)])
+  }
+
   before = @past.pop() else return
   @trip = before
   @news = none

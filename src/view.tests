@@ -106,6 +106,20 @@ test "a splash can be undone, and the win owns up to it" {
   expect player.press("u{player.winning_keys()}").contains("Right on par, with 1 undo.")
 }
 
+test "a win is scored against par" {
+  // The logs repeat every five turns, so the tested route still wins after five waits.
+  var player = Player.new()
+  expect player.press("     {player.winning_keys()}").contains("5 over par, with 0 undos.")
+  expect player.press("Rllldhhlafjakahitwdjjf").contains("5 under par, with 0 undos.")
+}
+
+test "she's told when only water is in reach, and when her bag is empty" {
+  var player = Player.new()
+  expect not player.press("igil").contains(each("only water in reach", "The bag is empty"))
+  expect player.press("d").contains("only water in reach")
+  expect player.press("R{player.winning_keys()}u").contains("The bag is empty")
+}
+
 test "R starts the same river afresh" {
   var player = Player.new()
   first = player.screen()
@@ -165,7 +179,8 @@ test "? shows the whole of the rules, and takes no moves meanwhile" {
   first = player.screen()
   rules = player.press("?l")
   expect rules.contains("exactly that many cells") and not rules.contains("…")
-  expect player.press("\r") == first
+  player.session.send_event(:key(each(tui.Key.enter, tui.Key.escape), :plain))
+  expect player.screen() == first
 }
 
 test "one stray q doesn't abandon a trip" {
