@@ -17,5 +17,8 @@ pub fn Spot.shifted(self, dx: Int, dy: Int) -> Spot? {
 pub fn Spot.steps_to(self, other: Spot) -> Int { (@x - other.x).abs() + (@y - other.y).abs() }
 
 pub fn all_spots() -> List<Spot> {
+  claim result.size == columns * rows
+  claim every spot: Spot { result[spot.y * columns + spot.x] == spot }
+
   List.filled_by(columns * rows, index => Spot { x: index % columns, y: index / columns })
 }

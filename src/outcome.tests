@@ -33,3 +33,9 @@ test "the news tells what became of a stone" {
   expect leap_onto("H.1").report().contains("the stone sinks")
   expect leap_into_current("H.1").report().contains("turns the current")
 }
+
+test "a stone turns its current even between logs" {
+  var water = river_of(["H.1"])
+  water.add_current(2, 0)
+  expect of(Trip.new(water, corner, [:alder]), leap) == :sinks_stone(true)
+}

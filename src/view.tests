@@ -70,6 +70,18 @@ test "waiting takes a turn, and a refused key says why and takes none" {
   expect screen.contains("only bounces from 1 to 4") and screen.contains("Turn 1,")
 }
 
+test "she's told why she can't wait on a stone, leave the map or go on from a splash" {
+  (keys, reason) =
+    each(("l ", "until you reach a bank"), ("j", "leave the map"), ("hh", "trip is over"))
+  var player = Player.new()
+  expect player.press(keys).contains(reason)
+}
+
+test "the pads preview the next bounce from where she is now" {
+  var player = Player.new()
+  expect player.press("l").contains(each("LOWER: 1", "HIGHER: 3", "f bank", "l leaves 1"))
+}
+
 test "typing a river's tested route wins it" (number: u32, water: Water) {
   var player = Player.new(number, water)
   expect player.press(player.winning_keys()).contains("Home and dry")
@@ -106,6 +118,12 @@ test "a splash can be undone, and the win owns up to it" {
   expect player.press("u{player.winning_keys()}").contains("Right on par, with 1 undo.")
 }
 
+test "undo takes back the news too" {
+  var player = Player.new()
+  first = player.screen()
+  expect player.press("hu") == first
+}
+
 test "a win is scored against par" {
   // The logs repeat every five turns, so the tested route still wins after five waits.
   var player = Player.new()
@@ -135,6 +153,12 @@ test "the next river is rougher only after a win" {
   }
 }
 
+test "a splash earns neither Enter nor rougher water" {
+  var player = Player.new()
+  expect player.press("h\r").contains("SPLASH!")
+  expect player.press("N").contains("calm river 2")
+}
+
 test "the first river follows the last" {
   var player = Player.new(u32.max_value())
   expect player.press("N").contains("calm river 0")
@@ -156,6 +180,19 @@ test "she's seen in the air before the stone takes her weight" {
   expect player.watch(50ms).contains(" @2")
 }
 
+test "while she's in the air, the stone that she left is still worn" {
+  var player = Player.new()
+  _ = player.press("ll")
+  expect player.map().text(Spot { x: 3, y: 8 }) == " 2 "
+}
+
+test "she keeps bouncing on an island, and swims after a splash" {
+  var player = Player.new()
+  expect player.press("llld").contains("A letter for Alder Isle")
+  expect player.watch(150ms) != player.watch(500ms)
+  expect player.press("Rh").contains("° ✉ °")
+}
+
 test "she keeps bouncing on a stone at no cost to it, and rests on a bank" {
   var player = Player.new()
   expect player.screen() == player.watch(350ms)
@@ -172,6 +209,12 @@ test "V plays the tested route to a win, and leaves the player's trip alone" {
   _ = player.press("VhuN")
   expect player.watch(30s).contains("Home and dry")
   expect player.press("\r").contains("Turn 1,") and player.app.game.trip == mine
+}
+
+test "V starts from the bank, however far she has strayed from the tested route" {
+  var player = Player.new()
+  expect player.press(each("kV", "hV")).contains("Turn 0,")
+  expect player.watch(30s).contains("Home and dry")
 }
 
 test "? shows the whole of the rules, and takes no moves meanwhile" {
