@@ -101,6 +101,22 @@ test bare_and_tagged {
   :sunken(:right), :log     => ("║↘║", "h↘║")
 }
 
+test "each thing in the water has its own color, and can be read against it" {
+  rock = river.Tile.stone(Stone { strength: 3, lean: :left })
+  (tile, flow, style) = each(
+    (river.Tile.water, Flow.still, palette.water),
+    (river.Tile.water, Flow.current, palette.current),
+    (river.Tile.water, Flow.log, palette.log),
+    (river.Tile.sunken(:left), Flow.current, palette.eddy),
+    (river.Tile.sunken(:left), Flow.log, palette.log),
+    (rock, Flow.still, palette.stone),
+    (rock, Flow.log, palette.stone),
+  )
+
+  expect Glyphs(charted(trip_beside(tile, flow))).cell(beside).all(glyph => glyph.style == style)
+  expect style.color != style.background
+}
+
 // Both banks and two islands, with her on a stone that's out of sight of them all.
 fn in_midstream(take letters: List<Place>) -> Trip {
   var water = river_of(["....A...B", "", "", "", "", "", "", "", ".............9"])
@@ -119,6 +135,7 @@ fn signs_in_mist(take letters: List<Place>) -> List<(Place, Text)> {
   var signs = List<(Place, Text)>()
   for spot in grid.all_spots() {
     if shown.river.tile(spot) is :land(place) and map.text(spot) != "░░░" {
+      expect map.cell(spot)[1].style == palette.lantern
       signs.push_unique((place, map.text(spot)))
     }
   }

@@ -62,6 +62,13 @@ test "a key's color and words say what it lands on, on the map and on its pad" {
   expect pads.text().contains("l {words}") and pads.runs()[2].has(Run { text: "l", style })
 }
 
+test "a key that would splash or be refused isn't lit on its pad" {
+  var frame = Frame.new((70, 4))
+  draw_pads(edit frame, at_the_bank())
+  words = each("k water", "f -")
+  expect frame.runs().any(line => line.has(Run { text: words, style: palette.muted }))
+}
+
 test "the warning color is like no other that a stone can have" {
   other = each(palette.safe_key, palette.goal_key, palette.stone)
   expect palette.sinking_key.background != other.background

@@ -44,6 +44,13 @@ test "options choose the river and the water" {
   expect main() == 0 and Stdout.out.contains("wild river 42")
 }
 
+test "with no options, the river is a random one" {
+  run_as_written()
+  Random.below.answer_next(1234)
+  Stdin.after(1s, "q")
+  expect main() == 0 and Stdout.out.contains("calm river 1234")
+}
+
 test "a river or a water that doesn't exist is refused" {
   run_as_written()
   Env.arguments = [each("--river=-1", "--river=4294967296", "--water=wet")]

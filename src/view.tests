@@ -226,6 +226,17 @@ test "? shows the whole of the rules, and takes no moves meanwhile" {
   expect player.screen() == first
 }
 
+test "the rules show a safe key and a sinking one in the map's colors" {
+  (meaning, style) = each(
+    ("the key that lands there", palette.safe_key),
+    ("the stone will sink", palette.sinking_key),
+  )
+  var player = Player.new()
+  row = player.press("?").lines().find_where(line => line.contains(meaning))
+    else panic("it isn't explained")
+  expect player.frame().runs()[row].any(run => run.style == style)
+}
+
 test "one stray q doesn't abandon a trip" {
   var player = Player.new()
   expect player.press("lq").contains("Abandon this trip?") and not player.session.has_quit()
