@@ -32,7 +32,9 @@ fn main() {
   wait_for(terminal, edit screen, "Height 1")
   terminal.add("k".bytes)
   wait_for(terminal, edit screen, "Height 2")
-  terminal.add("qq".bytes)
+  terminal.add("?q".bytes)
+  wait_for(terminal, edit screen, "Abandon this trip?")
+  terminal.add("\rqq".bytes)
 
   // Read to the end, since it can't end while the terminal's buffer is full.
   while tasks.limit_waits(10s, () => terminal.next()) is not none {}
