@@ -12,7 +12,9 @@
 4. Every river that I'm given can be won.
 5. The mist never hides a place that my next bounce could land on.
 6. I win only by getting home with every letter delivered, and lose only by landing in open water.
-7. Logs drift straight downstream, unless a sunken stone turns them.
+7. Logs drift once a turn, straight downstream, unless a sunken stone turns them.
+8. Where the mist has cleared, the map tells me the truth about footing, a stone's strength, the way that it will topple and which keys would sink it.
+9. One q never abandons a trip, whatever the screen is showing.
 
 ## Other rules that a player would notice
 - The game goes by turns. Between keys she's drawn bouncing, but no stone wears and no log moves.
@@ -23,5 +25,7 @@
 - A log that's turned into an island or a bank is gone.
 - Mist that has cleared stays clear, unless the turn is undone. The places that she's heading for show through it.
 - Undo has no limit, and a win says how often it was used. A retry starts that count again.
-- Calm and brisk water have three islands, and wild water has four. Rougher water has fewer and weaker stones.
+- Calm and brisk water have three islands, and wild water has four. Rougher water has fewer and weaker stones, on average.
 - The same river number and water always give the same river.
+- A trip is under way from its first turn until a win or a splash. At other times one q quits, and Ctrl-C always does.
+- The first q in a trip asks "Abandon this trip?", even on a terminal that's too small to play on. Enter or Esc then goes back to the trip, and not to the rules or the replay.

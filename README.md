@@ -29,18 +29,30 @@ Each key picks a direction, and makes the next bounce one lower, the same or one
 | N | Go to the next river. After a win, Enter does too, and the water gets rougher, up to wild |
 | V | Watch the round trip that this river was built around. Its length is par, and can often be beaten |
 | ? | Show the rules |
-| q | Quit. In the middle of a trip, press it twice |
+| q | Quit. In the middle of a trip, press it twice, on any screen |
 
 ## What's proved
-- A bounce is within one of the last one's height, and goes exactly that far in a straight line. While a trip lasts, any such bounce that is 1 to 4 high and stays on the map is allowed.
-- A stone sinks exactly when you land on it from higher than its strength. A landing that it survives costs it your height, and no other stone changes.
+Of the rules:
+- A bounce is lower, the same or higher as asked, by at most one, and goes exactly that far in the direction asked. While a trip lasts, any such bounce that is 1 to 4 high and stays on the map is allowed.
+- A stone sinks exactly when you land on it from higher than its strength, and topples the way that it leans. A landing that it survives costs it your height and leaves its lean alone, and no other stone changes.
 - You can wait on a bank, and nowhere else. A move that's refused leaves the trip as it was.
-- Every cell that your next bounce could land on counts as clear of mist.
+- Every cell that your next bounce could land on counts as clear of mist. A higher bounce clears all that a lower one would, and no turn brings the mist back.
 - A letter is delivered exactly when you land at its address. You win exactly when you land at home with none left, and splash exactly when you come down with no land, standing stone or log under you.
-- The cell that a log goes to next is straight downstream, unless a sunken stone turns it one cell aside, and is never land.
+- In each turn, whether you bounce or wait, every log moves exactly once: one cell straight downstream, unless a sunken stone also turns it one cell aside. A log is gone only if that takes it onto land or off the map. New ones come in only at the top of a current, in two turns of every five.
+- Undo puts the trip back as it was before the last turn.
+
+Of what you're shown:
+- The symbol for a stone in sight has its true strength, and its true lean if it's in a current or among logs. The symbol for water or a sunken stone in sight has a log exactly if one is there. In the mist, all that's in the water looks alike.
+- A place's signs show `✉` exactly while you have its letter, and home's show `⌂` once the bag is empty, in the mist or out of it.
+- A bounce's preview tells truly whether it would sink a stone, wear it and by how much, ride a log, splash, deliver or win. The warning color goes with exactly the previews that sink a stone, and a splash gets no color.
+- In the middle of a trip, no screen quits but the one that asks "Abandon this trip?".
+
+These last proofs stop at the choice of a symbol, a preview, a color or whether to quit. Reading the keys and drawing the screen are only tested.
 
 ## What's checked on every call
 Before you're given a river, its round trip is played through the game's own rules, and the river is thrown away unless that wins. That this search always finds a river is only tested.
 
 ## What's only tested
-That each key asks for the right direction and height, and that the screen shows the true strengths, mist and previews. So are undo, the logs moving once a turn, and when they enter and leave the map. Generated rivers are also replayed on a separate model of the rules.
+- **The screen.** After each turn of generated rivers' round trips, every cell of the map is compared with the trip, for its strength, logs, mist, lit key and warning color. Examples cover the rest: that a key's letter hides neither a strength nor a lean, which cells have a sign or a current, exactly how far you see, the other colors, the words, the score and the animation.
+- **The keys.** That each asks for the right direction and height, that one q only brings up the question, and that undo, retry, the next river and the replay do what their keys say.
+- **The rivers.** That you start at home with a letter for every other place, the number of islands, that rougher water has fewer and weaker stones, and that a number keeps giving the same river. Generated rivers are also replayed on a separate model of the rules.
