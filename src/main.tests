@@ -2,6 +2,9 @@
 import sockets { FakeSignals }
 import system { FakeEnv, FakeLog, FakeStdin, FakeStdout }
 import unix { FakeTerminal }
+import extra/tui
+import ./glyphs { Glyphs }
+import ./grid { Spot }
 
 with Env = FakeEnv.new(),
   Log = FakeLog.new(),
@@ -55,4 +58,34 @@ test "a river or a water that doesn't exist is refused" {
   run_as_written()
   Env.arguments = [each("--river=-1", "--river=4294967296", "--water=wet")]
   expect main() == 2
+}
+
+// Returns the map that the terminal shows after these keys on calm river 1.
+fn map_on_terminal(keys: Str) -> Glyphs {
+  Env.arguments = ["--river", "1"]
+  Stdin.after(1s, keys)
+  Stdin.after(2s, "qq")
+  expect main() == 0
+
+  // The map goes when the program leaves the alternate screen.
+  (drawn, _) = Stdout.out.cut_bytes("\x1b[?1049l")
+  var pane = tui.Pane.new(80, 24, 0)
+  _ = pane.push(drawn)
+  Glyphs(pane.frame(0), left: 1, top: 1)
+}
+
+test "with 16 colors, the sign for home can be seen" {
+  run_as_written()
+  Env.vars["TERM"] = "xterm"
+  sign = map_on_terminal("lll").cell(Spot { x: 0, y: 7 })[1]
+  expect sign.symbol == '⌂' and sign.style.color != sign.style.background
+}
+
+test "with 16 colors, a key that sinks a stone doesn't look like one that delivers" {
+  run_as_written()
+  Env.vars["TERM"] = "xterm"
+  map = map_on_terminal("lll")
+  (sinking, delivering) = (map.cell(Spot { x: 6, y: 8 })[2], map.cell(Spot { x: 13, y: 8 })[0])
+  expect sinking.symbol == 'f' and delivering.symbol == 'd'
+  expect sinking.style.background != delivering.style.background
 }
