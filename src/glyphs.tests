@@ -1,5 +1,6 @@
 // Reads a frame back a character at a time, for tests that look at colors or at single cells.
-import extra/tui { Frame, Style }
+import colors { ColorSupport }
+import extra/tui { Frame, Run, Style }
 import ./grid { Spot }
 
 pub data Glyph { symbol: Char = ' ', style: Style = Style {} }
@@ -26,3 +27,10 @@ pub fn Glyphs.new(frame: Frame, left: Size = 0, top: Size = 0) -> Glyphs {
 pub fn Glyphs.cell(self, spot: Spot) -> [Glyph] { @lines[spot.y][spot.x * 3..spot.x * 3 + 3] }
 
 pub fn Glyphs.text(self, spot: Spot) -> Text { @cell(spot).map(glyph => "{glyph.symbol}").join("") }
+
+// Returns what's left of a style on a terminal that has only these colors.
+pub fn as_shown(style: Style, support: ColorSupport) -> Style {
+  var pane = tui.Pane.new(2, 1, 0)
+  _ = pane.push(tui.format_runs([Run { text: "x", style }], support))
+  pane.frame(0).runs()[0][0].style
+}

@@ -368,3 +368,18 @@ test "the map is true at once after a wait, an undo or a retry, even in mid-air"
   _ = player.press(each("k ", "lu", "llu", "llR", "llN"))
   player.expect_true_map()
 }
+
+test "nothing is drawn in its background's color, even with 16 colors" (number: u32, water: Water) {
+  var player = Player.new(number, water), styles = List<tui.Style>()
+  for key in "{player.winning_keys()}Rlllhh?".chars {
+    _ = player.press("{key}")
+    for line in player.frame().runs() {
+      for run in line { styles.push_unique(run.style) }
+    }
+  }
+
+  for style in styles {
+    shown = glyphs.as_shown(style, :ansi16)
+    expect shown.color != shown.background or shown.color is :usual
+  }
+}
