@@ -89,3 +89,11 @@ test "with 16 colors, a key that sinks a stone doesn't look like one that delive
   expect sinking.symbol == 'f' and delivering.symbol == 'd'
   expect sinking.style.background != delivering.style.background
 }
+
+test "with no color, a key that sinks a stone doesn't look like a safe one" {
+  run_as_written()
+  Env.vars["NO_COLOR"] = "1"
+  map = map_on_terminal("lll")
+  (sinking, safe) = (map.cell(Spot { x: 6, y: 8 })[2], map.cell(Spot { x: 10, y: 12 })[2])
+  expect sinking.symbol == 'f' and safe.symbol == 'g' and sinking.style != safe.style
+}
