@@ -10,3 +10,9 @@ test "each kind of key, and each kind of cell, has its own color on any color te
     }
   }
 }
+
+test "the warning is like nothing else that a stone's cell can have, with color or without" {
+  support: ColorSupport = each(:no_color, :ansi16, :ansi256, :true_color)
+  other = each(safe_key, goal_key, stone, carrier)
+  expect as_shown(sinking_key, support) != as_shown(other, support)
+}
