@@ -9,7 +9,7 @@ A terminal puzzle. You're a mail carrier on a pogo stick, and you can't stop bou
 It needs a UTF-8 terminal of at least 78 by 24.
 
 ## How to play
-Each key picks a direction, and makes the next bounce one lower, the same or one higher. Whatever you can land on is lit on the map with its key.
+Each key picks a direction, and makes the next bounce one lower, the same or one higher. Whatever you can land on is lit on the map with its key, which is underlined if it would sink a stone.
 
      lower     same     higher
        w        t         i

@@ -20,7 +20,7 @@ pub const splash = ink(231, 39, bold: true)
 
 // A key is tagged with what pressing it would do.
 pub const safe_key = ink(16, 120, bold: true)
-pub const sinking_key = ink(16, 209, bold: true)
+pub const sinking_key = Style { ..ink(16, 209, bold: true), underline: true }
 pub const goal_key = ink(16, 226, bold: true)
 
 pub const plain = Style {}
