@@ -272,9 +272,22 @@ test "one q doesn't abandon a trip on a terminal that has become too small" {
   expect player.session.has_quit()
 }
 
-test "one q quits from any page before a trip has begun, or after it has ended" {
+test "a finger that lands on both w and q doesn't lose a trip that undo would save" {
   var player = Player.new()
-  _ = player.press(each("", "lu", "h", player.winning_keys()))
+  _ = player.press("lll")
+  mine = player.app.game.trip
+  expect player.press("w").contains("Press u to undo that bounce")
+  _ = player.press(each("", "?", "V"))
+  expect player.press("q").contains("Abandon this trip?") and not player.session.has_quit()
+  _ = player.press("\ru")
+  expect player.app.game.trip == mine
+  _ = player.press("wqq")
+  expect player.session.has_quit()
+}
+
+test "one q quits from any page before a trip has begun, or after it has been won" {
+  var player = Player.new()
+  _ = player.press(each("", "lu", player.winning_keys()))
   _ = player.press(each("", "?", "V"))
   _ = player.watch(1s)
   _ = player.press("q")
