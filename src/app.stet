@@ -13,7 +13,8 @@ pub data App { game: Game, mode: Mode = :playing }
 // Returns true if the program should end. q is next to the bounce keys, so it has to be pressed
 // twice to abandon a trip, whatever the screen is showing.
 pub fn App.ask_to_quit(edit self) -> Bool {
-  spec has_trip_to_lose = (old @game).turns() > 0 and (old @game).trip.status is :underway
+  // Undo can save any trip, so only a win leaves her nothing to come back to.
+  spec has_trip_to_lose = (old @game).turns() > 0 and (old @game).trip.status is not :won
   claim result == (old @mode is :confirming_quit or not has_trip_to_lose)
   claim result or @mode is :confirming_quit
   claim identical(@game, old @game)
