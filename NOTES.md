@@ -27,5 +27,5 @@
 - Undo has no limit, and a win says how often it was used. A retry starts that count again.
 - Calm and brisk water have three islands, and wild water has four. Rougher water has fewer and weaker stones, on average.
 - The same river number and water always give the same river.
-- A trip is under way from its first turn until a win or a splash. At other times one q quits, and Ctrl-C always does.
+- One q quits before a trip's first turn and after a win, and Ctrl-C always does.
 - The first q in a trip asks "Abandon this trip?", even on a terminal that's too small to play on. Enter or Esc then goes back to the trip, and not to the rules or the replay.

@@ -29,7 +29,7 @@ Each key picks a direction, and makes the next bounce one lower, the same or one
 | N | Go to the next river. After a win, Enter does too, and the water gets rougher, up to wild |
 | V | Watch the round trip that this river was built around. Its length is par, and can often be beaten |
 | ? | Show the rules |
-| q | Quit. In the middle of a trip, press it twice, on any screen |
+| q | Quit. In the middle of a trip or after a splash, press it twice, on any screen |
 
 ## What's proved
 Of the rules:
@@ -45,7 +45,7 @@ Of what you're shown:
 - The symbol for a stone in sight has its true strength, and its true lean if it's in a current or among logs. The symbol for water or a sunken stone in sight has a log exactly if one is there. In the mist, all that's in the water looks alike.
 - A place's signs show `✉` exactly while you have its letter, and home's show `⌂` once the bag is empty, in the mist or out of it.
 - A bounce's preview tells truly whether it would sink a stone, wear it and by how much, ride a log, splash, deliver or win. The warning color goes with exactly the previews that sink a stone, and a splash gets no color.
-- In the middle of a trip, no screen quits but the one that asks "Abandon this trip?".
+- From a trip's first turn until it's won, no screen quits but the one that asks "Abandon this trip?".
 
 These last proofs stop at the choice of a symbol, a preview, a color or whether to quit. Reading the keys and drawing the screen are only tested.
 

@@ -19,9 +19,7 @@ pub fn App.ask_to_quit(edit self) -> Bool {
   claim result or @mode is :confirming_quit
   claim identical(@game, old @game)
 
-  if @mode is :confirming_quit or @game.turns() == 0 or @game.trip.status is not :underway {
-    return true
-  }
+  if @mode is :confirming_quit or @game.turns() == 0 or @game.trip.status is :won { return true }
 
   @mode = :confirming_quit
   false
