@@ -396,3 +396,12 @@ test "nothing is drawn in its background's color, even with 16 colors" (number: 
     expect shown.color != shown.background or shown.color is :usual
   }
 }
+
+test "a stone keeps showing its lean while a log is still on its way down a diverted current" {
+  below = Spot { x: 7, y: 11 }
+  var player = Player.new(30)
+  expect player.press("ttklh").contains("turns the current")
+  _ = player.watch(150ms)
+  expect player.app.game.trip.river.logs.has(Spot { x: 7, y: 10 })
+  expect player.map().text(below).chars.any(symbol => symbol is '<' | '>')
+}
