@@ -167,3 +167,37 @@ test "a stone that sinks beneath her shows the way that it fell" {
   shown.play(:bounce(Bounce { direction: :right, effort: :same }))
   expect drawn(shown)[0].contains(text)
 }
+
+// Returns a bed of stones, whose current has been turned at each of these rows, a turn apart.
+fn diverted_at(bends: [(grid.Row, Lean)]) -> River {
+  var water = River.new()
+  for spot in grid.all_spots() { water.put(spot, :stone(Stone { strength: 1, lean: :right })) }
+  water.add_current(13, 0)
+  for _ in 0..grid.rows { water.drift() }
+  for (row, lean) in bends {
+    if water.channels().keys().first_where(spot => spot.y == row) is some(bend) {
+      water.put(bend, :sunken(lean))
+    }
+
+    water.drift()
+  }
+
+  water
+}
+
+test "a stone shows its lean exactly if a log will pass it" (bends: List<(grid.Row, Lean)>) {
+  water = diverted_at(bends)
+  var later = copy water, passed = Set<Spot>()
+  for _ in 0..2 * grid.rows {
+    passed.extend(later.logs)
+    later.drift()
+  }
+
+  shown = Trip.new(water, Spot { x: 13, y: each(2, 7, 13) }, [:alder])
+  map = Glyphs(charted(shown))
+  for spot in grid.all_spots() {
+    if shown.has_seen(spot) and water.tile(spot) is :stone(_) {
+      expect map.text(spot).ends_with(">") == passed.has(spot)
+    }
+  }
+}
