@@ -19,7 +19,7 @@ Each key picks a direction, and makes the next bounce one lower, the same or one
 - A digit is a stone's strength, and a landing takes your height off it. If your height is more than the digit, the stone sinks as you spring off.
 - Higher bounces clear more of the mist.
 - A log (`║║║`) takes any bounce. Logs drift one cell down their current after you land.
-- A sunken stone (`↙` or `↘`) turns the current and its logs. A stone in a current shows which way it will topple, as in `3>`.
+- A sunken stone (`↙` or `↘`) turns the current and its logs. A stone that logs will pass shows which way it will topple, as in `3>`.
 
 | Key | |
 |-|-|

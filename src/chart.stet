@@ -51,12 +51,13 @@ fn put(edit frame: Frame, spot: Spot, cell: Run) {
 fn cell_at(trip: Trip, spot: Spot, is_in_current: Bool) -> Run {
   spec tile = trip.river.tile(spot)
   spec has_log = trip.river.logs.has(spot)
+  spec would_turn_logs = trip.river.is_in_way_of_logs(spot)
 
   // A stone in sight shows its strength, and its lean if it would turn a current or a log.
   claim if trip.has_seen(spot) and tile is :stone(stone) {
     result.text.contains("{stone.strength}")
-      and result.text.starts_with("<") == (stone.lean is :left and (is_in_current or has_log))
-      and result.text.ends_with(">") == (stone.lean is :right and (is_in_current or has_log))
+      and result.text.starts_with("<") == (stone.lean is :left and would_turn_logs)
+      and result.text.ends_with(">") == (stone.lean is :right and would_turn_logs)
   }
 
   // Where only a log would save her, one is drawn exactly if it's there.
@@ -93,7 +94,7 @@ fn clear_cell(trip: Trip, spot: Spot, is_in_current: Bool) -> Run {
   has_log = trip.river.logs.has(spot)
   match trip.river.tile(spot) {
     :land(place) => land_cell(trip, spot, place)
-    :stone(stone) => stone_cell(stone, is_in_current, has_log)
+    :stone(stone) => stone_cell(stone, trip.river.is_in_way_of_logs(spot), has_log)
     :sunken(lean) if has_log => Run { text: "║{eddy(lean)}║", style: palette.log }
     :sunken(lean) => Run { text: " {eddy(lean)} ", style: palette.eddy }
     :water if has_log => Run { text: "║║║", style: palette.log }
@@ -103,11 +104,10 @@ fn clear_cell(trip: Trip, spot: Spot, is_in_current: Bool) -> Run {
 }
 
 // A stone's lean is shown only where it would turn something.
-fn stone_cell(stone: Stone, is_in_current: Bool, has_log: Bool) -> Run {
-  shows_lean = is_in_current or has_log
+fn stone_cell(stone: Stone, would_turn_logs: Bool, has_log: Bool) -> Run {
   rim = if has_log { '║' } else { ' ' }
-  left = if shows_lean and stone.lean is :left { '<' } else { rim }
-  right = if shows_lean and stone.lean is :right { '>' } else { rim }
+  left = if would_turn_logs and stone.lean is :left { '<' } else { rim }
+  right = if would_turn_logs and stone.lean is :right { '>' } else { rim }
   Run { text: "{left}{stone.strength}{right}", style: palette.stone }
 }
 

@@ -26,7 +26,7 @@ pub fn show() {
   legend(" 3 ", palette.stone, "a stone and its strength")
   legend("║║║", palette.log, "a log, which takes any bounce, and drifts a cell after you land")
   legend(" ¦ ", palette.current, "the current that logs follow")
-  legend(" 3>", palette.stone, "a stone in the current, and the way that it will topple")
+  legend(" 3>", palette.stone, "a stone that logs will pass, and the way that it will topple")
   legend(" ↘ ", palette.eddy, "a sunken stone, which turns the current and is no footing")
   legend(" h ", palette.safe_key, "the key that lands there")
   legend(" l ", palette.sinking_key, "the same, but the stone will sink")

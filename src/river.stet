@@ -137,3 +137,18 @@ pub fn River.channels(self) -> Set<Spot> {
 
   spots
 }
+
+// Tests whether a log is here or will pass here, as the stones lie now. One may come with a
+// current, or down the bed that a current has just left.
+pub fn River.is_in_way_of_logs(self, spot: Spot) -> Bool {
+  claim if @logs.has(spot) { result }
+
+  @logs.any(log => @leads_to(log, spot))
+    or @currents.any(current => @leads_to(Spot { x: current.column, y: 0 }, spot))
+}
+
+fn River.leads_to(self, from: Spot, to: Spot) -> Bool {
+  claim if from == to { result }
+
+  from == to or (@downstream(from) is some(next) and @leads_to(next, to))
+}
