@@ -405,3 +405,11 @@ test "a stone keeps showing its lean while a log is still on its way down a dive
   expect player.app.game.trip.river.logs.has(Spot { x: 7, y: 10 })
   expect player.map().text(below).chars.any(symbol => symbol is '<' | '>')
 }
+
+test "she hides neither the log nor the lean of the stone that's beneath her" {
+  (keys, text) = each(("llkd", "║@║"), ("tgllhw", "@1>"))
+  var player = Player.new()
+  _ = player.press(keys)
+  _ = player.watch(150ms)
+  expect player.map().text(player.app.game.trip.carrier.spot) == text
+}
