@@ -331,7 +331,18 @@ fn Player.expect_true_map(edit self) {
     } else {
       digits = text.chars.filter_map(symbol => symbol.to_digit(10)).map(digit => Int(digit))
       expect digits == if tile is :stone(stone) { [Int(stone.strength)] } else { [] }
-      expect text.contains("║") == (has_log and spot != now.carrier.spot) or tile is :stone(_)
+      expect text.contains("║") == has_log or tile is :stone(_)
+      expect text.chars.filter(symbol => symbol is '<' | '>' | '↙' | '↘') == match tile {
+        :stone(stone) if now.river.is_in_way_of_logs(spot) => if stone.lean is :left {
+          ['<']
+        } else {
+          ['>']
+        }
+        :sunken(:left) => ['↙']
+        :sunken(:right) => ['↘']
+        else => []
+      }
+
       expect not text.contains("░")
     }
 
@@ -355,6 +366,22 @@ test "the map and the status line are true after every turn of a trip" (number: 
     now = player.app.game.trip
     expect status.contains("Height {now.carrier.height}   Turn {index + 1}, par {keys.size}")
     expect status.count("✉") == now.letters.size
+    player.expect_true_map()
+  }
+}
+
+test "the map is true wherever she wanders" (number: u32, water: Water, choices: [u8; 20]) {
+  var player = Player.new(number, water)
+
+  // From the start, she would seldom leave the bank.
+  route = player.winning_keys()
+  _ = player.press(route[..route.size / 4])
+  for choice in choices {
+    map = player.map()
+    lit = grid.all_spots()
+      .filter_map(spot => map.text(spot).chars.first_where(symbol => symbol is 'a'..='z'))
+    _ = player.press(if lit.is_empty() { "u" } else { "{lit[choice % lit.size]}" })
+    _ = player.watch(150ms)
     player.expect_true_map()
   }
 }
