@@ -2,7 +2,7 @@
 import extra/tui { Frame, Run }
 import ./grid { Spot }
 import ./palette
-import ./river { Place, Stone }
+import ./river { Place, River, Stone }
 import ./trip { Trip }
 
 // A cell is three characters wide, which makes it nearly square.
@@ -17,20 +17,8 @@ pub fn draw_river(edit frame: Frame, trip: Trip) {
   }
 }
 
-// The stone beneath her still shows its strength, since she may need it again.
 pub fn draw_carrier(edit frame: Frame, trip: Trip) {
-  spot = trip.carrier.spot
-  if trip.status is :splashed {
-    return put(edit frame, spot, Run { text: `\@/`, style: palette.splash })
-  }
-
-  text = match trip.river.tile(spot) {
-    :stone(stone) => " @{stone.strength}"
-    :sunken(lean) => " @{eddy(lean)}"
-    :water | :land(_) => " @ "
-  }
-
-  put(edit frame, spot, Run { text, style: palette.carrier })
+  put(edit frame, trip.carrier.spot, carrier_cell(trip))
 }
 
 pub fn draw_flying_carrier(edit frame: Frame, over: Spot) {
@@ -48,22 +36,45 @@ fn put(edit frame: Frame, spot: Spot, cell: Run) {
   frame.put(spot.x * cell_width, spot.y, cell.text, cell.style)
 }
 
+// What's beneath her still shows, since she may need it again.
+fn carrier_cell(trip: Trip) -> Run {
+  claim if trip.status is not :splashed { is_true_of(result.text, trip.river, trip.carrier.spot) }
+
+  if trip.status is :splashed { return Run { text: `\@/`, style: palette.splash } }
+
+  spot = trip.carrier.spot
+  rim = if trip.river.logs.has(spot) { '║' } else { ' ' }
+  text = match trip.river.tile(spot) {
+    :stone(stone) if not trip.river.is_in_way_of_logs(spot) => " @{stone.strength}"
+    :stone(stone) if stone.lean is :left => "<@{stone.strength}"
+    :stone(stone) => "@{stone.strength}>"
+    :sunken(lean) => "{rim}@{eddy(lean)}"
+    :water | :land(_) => "{rim}@{rim}"
+  }
+
+  Run { text, style: palette.carrier }
+}
+
+spec fn is_true_of(symbol: Str, water: River, spot: Spot) -> Bool {
+  shows_any_log = symbol.starts_with("║") == water.logs.has(spot)
+  would_turn_logs = water.is_in_way_of_logs(spot)
+  match water.tile(spot) {
+    // A stone shows its strength, and its lean if it would turn a current or a log.
+    :stone(stone) => symbol.contains("{stone.strength}")
+      and symbol.starts_with("<") == (stone.lean is :left and would_turn_logs)
+      and symbol.ends_with(">") == (stone.lean is :right and would_turn_logs)
+    // Where only a log would save her, one is drawn exactly if it's there.
+    :water => shows_any_log
+    :sunken(:left) => shows_any_log and symbol.contains("↙")
+    :sunken(:right) => shows_any_log and symbol.contains("↘")
+    :land(_) => true
+  }
+}
+
 fn cell_at(trip: Trip, spot: Spot, is_in_current: Bool) -> Run {
   spec tile = trip.river.tile(spot)
-  spec has_log = trip.river.logs.has(spot)
-  spec would_turn_logs = trip.river.is_in_way_of_logs(spot)
 
-  // A stone in sight shows its strength, and its lean if it would turn a current or a log.
-  claim if trip.has_seen(spot) and tile is :stone(stone) {
-    result.text.contains("{stone.strength}")
-      and result.text.starts_with("<") == (stone.lean is :left and would_turn_logs)
-      and result.text.ends_with(">") == (stone.lean is :right and would_turn_logs)
-  }
-
-  // Where only a log would save her, one is drawn exactly if it's there.
-  claim if trip.has_seen(spot) and tile is :water | :sunken(_) {
-    result.text.starts_with("║") == has_log
-  }
+  claim if trip.has_seen(spot) { is_true_of(result.text, trip.river, spot) }
 
   // The mist gives away nothing that's in the water.
   claim if not trip.has_seen(spot) and tile is not :land(_) {
