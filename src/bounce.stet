@@ -59,6 +59,11 @@ pub fn Landing.next(self, bounce: Bounce) -> Landing? {
     is_one_bounce(self, next) and is_as_asked(bounce, self, next)
   }
 
+  // No bounce is refused that the rules allow. Unlike the next claim, this reads neither table.
+  claim every to: Landing {
+    if is_one_bounce(self, to) and is_as_asked(bounce, self, to) { result == to }
+  }
+
   spec wanted = @height + bounce.effort.lift
   claim (result is not none)
     == (1 <= wanted <= 4

@@ -28,6 +28,9 @@ pub type Trip {
 pub fn standing_at(spot: Spot) -> Landing { Landing { spot, height: 1 } }
 
 pub fn Trip.new(take river: River, start: Spot, take letters: List<Place>) -> Trip {
+  // All the rest of the river starts in the mist.
+  claim every spot: Spot { result.has_seen(spot) == is_in_sight(result.carrier, spot) }
+
   Trip { river, carrier: standing_at(start), letters }
 }
 
@@ -50,6 +53,10 @@ pub table sight(height: Height) -> Int {
 }
 
 fn is_in_sight(from: Landing, spot: Spot) -> Bool {
+  claim if spot.x == from.spot.x or spot.y == from.spot.y {
+    result == ((spot.x - from.spot.x).abs() + (spot.y - from.spot.y).abs() <= 2 * from.height)
+  }
+
   (dx, dy) = (spot.x - from.spot.x, spot.y - from.spot.y)
   radius = sight(from.height)
 
