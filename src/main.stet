@@ -11,6 +11,9 @@ import ./game { Game }
 import ./round { Round, Water }
 import ./view
 
+// Nothing in the program has a way to quit of its own.
+claim before ui.quit() { App.ask_to_quit returned true }
+
 // Deliver the mail across a misty river by pogo stick, and leave enough stones to get home.
 data Options {
   river: u32?,           // play this river, and not a random one

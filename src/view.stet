@@ -20,9 +20,6 @@ const quit_question = "Abandon this trip? Press q again to quit."
 const screen_rows = grid.rows + pad_rows + 4
 
 pub fn show(edit app: App) {
-  // No screen has a way out of its own.
-  claim before ui.quit() { App.ask_to_quit returned true }
-
   ui.with_size((columns, rows) => {
     if columns < chart.width or rows < screen_rows {
       cramped_screen(edit app)
