@@ -20,6 +20,12 @@ pub fn Game.new(take round: Round) -> Game { Game { trip: round.start, round } }
 
 pub fn Game.turns(self) -> Size { @past.size }
 
+spec fn after_one_turn(before: Trip, move: Move) -> Trip {
+  var after = before
+  after.play(move) catch _ {}
+  after
+}
+
 pub fn Game.play(edit self, move: Move) {
   // A turn is remembered for undo. A move that's refused takes no turn.
   claim if @news is some(:refused(_)) {
@@ -27,6 +33,9 @@ pub fn Game.play(edit self, move: Move) {
   } else {
     identical(@past, old @past + [Frozen.of(old @trip)])
   }
+
+  // One move is one turn by the rules, so all that Trip.play claims holds of the game too.
+  claim identical(@trip, after_one_turn(old @trip, move))
 
   @news = outcome.of(@trip, move)
   before = Frozen.of(@trip)

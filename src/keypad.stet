@@ -31,8 +31,10 @@ claim every forecast: Outcome {
   (tag_style(forecast) == palette.sinking_key) == (forecast is :sinks_stone(_))
 }
 
-// A key that's lit never drops her in the water.
-claim tag_style(:splashes) is none
+// A key is lit exactly if it lands her on some footing.
+claim every forecast: Outcome {
+  (tag_style(forecast) is none) == (forecast is :splashes | :refused(_) | :waits)
+}
 
 // Marks each piece of footing that's in reach with the key that lands on it.
 pub fn tag_chart(edit frame: Frame, trip: Trip) {
