@@ -97,3 +97,11 @@ test "with no color, a key that sinks a stone doesn't look like a safe one" {
   (sinking, safe) = (map.cell(Spot { x: 6, y: 8 })[2], map.cell(Spot { x: 10, y: 12 })[2])
   expect sinking.symbol == 'f' and safe.symbol == 'g' and sinking.style != safe.style
 }
+
+test "every river that can come up at random gets built" {
+  set_time_limit(120s)
+  water = each(Water.all)
+  for number in 0..random_rivers {
+    expect not Round.new(u32(number), water).tested_route.is_empty()
+  }
+}
