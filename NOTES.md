@@ -1,11 +1,7 @@
 # Notes
 
 ## Open questions about the spec
-- **Does she go down with a stone that she sinks?** We say no. She springs off as it goes, and what she loses is that footing for the trip home.
-- **Does a bank reset her height?** We say no, since height changes by at most one per turn. She may stop on a bank for as long as she likes, and sets off within one of the height that she arrived at.
-- **Does she have to reach the far bank?** We say yes, since the game is to cross the river. It gets a letter, as each island does.
-- **Should every stone show its lean?** We say no, to keep the map quiet. So she can sink one without knowing its lean, and it then turns a current that's diverted to it later.
-- **Should R and N ask before they throw a trip away, as q does?** We say no, since they need Shift. Neither can be undone.
+None.
 
 ## Rules that must always hold
 1. My bounce is never more than one higher or lower than the last, and carries me exactly as many cells as it is high.
@@ -17,10 +13,18 @@
 7. Logs drift once a turn, straight downstream, unless a sunken stone turns them.
 8. Where the mist has cleared, the map tells me the truth about footing, a stone's strength, which keys would sink it, and the way that it would turn any logs that are coming.
 9. One q never abandons a trip, whatever the screen is showing.
+10. A hint never lies. If I follow the hints, I win within the turns promised, and I'm told that a trip can't be won only if no keys would win it.
+11. Asking for a hint never changes my trip.
 
 ## Other rules that a player would notice
 - The game goes by turns. Between keys she's drawn bouncing, but no stone wears and no log moves.
 - She sets out at height 1, so her first bounce is 1 or 2 high.
+- A bank doesn't reset her height. She may stop there for as long as she likes, and sets off within one of the height that she arrived at.
+- She has to reach the far bank, which gets a letter as each island does.
+- She doesn't go down with a stone that she sinks. She springs off, and loses only that footing.
+- A stone shows its lean only if logs will pass it. So she can sink one without knowing its lean, and it then turns a current that's diverted to it later.
+- A sunken stone has the current's color only where logs will pass.
+- A key's letter is at the left of its cell, unless a `<` is showing there.
 - A bounce that would leave the map is refused, and takes no turn.
 - A stone that shows 0 still takes one last landing.
 - Logs slip past a standing stone, and don't shield it from a landing. A log over a sunken stone is footing.
@@ -28,6 +32,12 @@
 - A log that's turned into an island or a bank is gone.
 - Mist that has cleared stays clear, unless the turn is undone. The places that she's heading for show through it.
 - Undo has no limit, and a win says how often it was used. A retry starts that count again.
+- R and N throw a trip away without asking, since they need Shift. Neither can be undone.
+- A hint's count includes the key that it names. It's at most par before the first turn, it's 1 whenever a key wins at once, and it falls each time that a hint is followed.
+- U works only while a hint offers it, and counts as one undo for each turn that it takes back. H always names a key on the turn that it goes to.
+- A hint may rely on what the mist hides. It stays until the trip changes or starts afresh, and the game never volunteers one. H does nothing after a win, or on any other screen.
+- H answers within two seconds, even on a trip of a thousand turns, and keys typed meanwhile aren't lost. The same keys on the same river always give the same hints.
+- A win says how many hints were given, if any. Each answer counts as one, but H while its answer is showing doesn't. Undo gives none back, and a retry or a new river starts the count again.
 - Calm and brisk water have three islands, and wild water has four. Rougher water has fewer and weaker stones, on average.
 - The same river number and water always give the same river.
 - One q quits before a trip's first turn and after a win, and Ctrl-C always does.
