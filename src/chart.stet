@@ -107,7 +107,10 @@ fn clear_cell(trip: Trip, spot: Spot, is_in_current: Bool) -> Run {
     :land(place) => land_cell(trip, spot, place)
     :stone(stone) => stone_cell(stone, trip.river.is_in_way_of_logs(spot), has_log)
     :sunken(lean) if has_log => Run { text: "║{eddy(lean)}║", style: palette.log }
-    :sunken(lean) => Run { text: " {eddy(lean)} ", style: palette.eddy }
+    :sunken(lean) => Run {
+      text: " {eddy(lean)} ",
+      style: if trip.river.is_in_way_of_logs(spot) { palette.eddy } else { palette.still_eddy },
+    }
     :water if has_log => Run { text: "║║║", style: palette.log }
     :water if is_in_current => Run { text: " ¦ ", style: palette.current }
     :water => Run { text: if is_speckled(spot) { " ~ " } else { "   " }, style: palette.water }

@@ -107,6 +107,7 @@ test "each thing in the water has its own color, and can be read against it" {
     (river.Tile.water, Flow.still, palette.water),
     (river.Tile.water, Flow.current, palette.current),
     (river.Tile.water, Flow.log, palette.log),
+    (river.Tile.sunken(:left), Flow.still, palette.still_eddy),
     (river.Tile.sunken(:left), Flow.current, palette.eddy),
     (river.Tile.sunken(:left), Flow.log, palette.log),
     (rock, Flow.still, palette.stone),
@@ -185,19 +186,39 @@ fn diverted_at(bends: [(grid.Row, Lean)]) -> River {
   water
 }
 
-test "a stone shows its lean exactly if a log will pass it" (bends: List<(grid.Row, Lean)>) {
-  water = diverted_at(bends)
+fn spots_that_logs_pass(water: River) -> Set<Spot> {
   var later = copy water, passed = Set<Spot>()
   for _ in 0..2 * grid.rows {
     passed.extend(later.logs)
     later.drift()
   }
 
+  passed
+}
+
+test "a stone shows its lean exactly if a log will pass it" (bends: List<(grid.Row, Lean)>) {
+  water = diverted_at(bends)
+  passed = spots_that_logs_pass(water)
   shown = Trip.new(water, Spot { x: 13, y: each(2, 7, 13) }, [:alder])
   map = Glyphs(charted(shown))
   for spot in grid.all_spots() {
     if shown.has_seen(spot) and water.tile(spot) is :stone(_) {
       expect map.text(spot).ends_with(">") == passed.has(spot)
+    }
+  }
+}
+
+test "a sunken stone is blue like a current only if logs will pass" (
+  bends: List<(grid.Row, Lean)>,
+) {
+  var water = diverted_at(bends)
+  water.put(Spot { x: 12, y: 0 }, :sunken(:left))
+  passed = spots_that_logs_pass(water)
+  for spot in grid.all_spots() {
+    if water.tile(spot) is :sunken(_) and not water.logs.has(spot) {
+      around = if passed.has(spot) { palette.current } else { palette.water }
+      map = Glyphs(charted(Trip.new(water, spot, [:alder])))
+      expect map.cell(spot).all(glyph => glyph.style.background == around.background)
     }
   }
 }

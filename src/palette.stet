@@ -11,6 +11,7 @@ pub const lantern = ink(222, 237, bold: true)
 pub const water = ink(32, 24)
 pub const current = ink(117, 26)
 pub const eddy = ink(231, 26, bold: true)
+pub const still_eddy = ink(231, 24, bold: true)
 pub const log = ink(223, 94)
 pub const stone = ink(16, 250, bold: true)
 pub const grass = ink(77, 22)
