@@ -25,10 +25,10 @@ pub fn draw_flying_carrier(edit frame: Frame, over: Spot) {
   put(edit frame, over, Run { text: " @ ", style: palette.carrier })
 }
 
-// Puts one character at the side of a cell, where it won't cover a stone's strength or lean.
+// Puts one character at the left of a cell, unless it would cover a stone's lean there.
 pub fn tag(edit frame: Frame, trip: Trip, spot: Spot, mark: Run) {
   leans_left = trip.river.tile(spot) is :stone(stone) and stone.lean is :left
-  inset = if leans_left { cell_width - 1 } else { 0 }
+  inset = if leans_left and trip.river.is_in_way_of_logs(spot) { cell_width - 1 } else { 0 }
   frame.put(spot.x * cell_width + inset, spot.y, mark.text, mark.style)
 }
 

@@ -77,7 +77,7 @@ fn bare_and_tagged(tile: river.Tile, flow: Flow) -> (Text, Text) {
 test "a stone shows its strength and its lean, and a key's letter covers neither" {
   strength = each(0..10)
   (lean, flow, bare, tagged) = each(
-    (Lean.left, Flow.still, " # ", " #h"),
+    (Lean.left, Flow.still, " # ", "h# "),
     (Lean.left, Flow.current, "<# ", "<#h"),
     (Lean.left, Flow.log, "<#║", "<#h"),
     (Lean.right, Flow.still, " # ", "h# "),

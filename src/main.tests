@@ -85,7 +85,7 @@ test "with 16 colors, a key that sinks a stone doesn't look like one that delive
   run_as_written()
   Env.vars["TERM"] = "xterm"
   map = map_on_terminal("lll")
-  (sinking, delivering) = (map.cell(Spot { x: 6, y: 8 })[2], map.cell(Spot { x: 13, y: 8 })[0])
+  (sinking, delivering) = (map.cell(Spot { x: 6, y: 8 })[0], map.cell(Spot { x: 13, y: 8 })[0])
   expect sinking.symbol == 'f' and delivering.symbol == 'd'
   expect sinking.style.background != delivering.style.background
 }
@@ -94,7 +94,7 @@ test "with no color, a key that sinks a stone doesn't look like a safe one" {
   run_as_written()
   Env.vars["NO_COLOR"] = "1"
   map = map_on_terminal("lll")
-  (sinking, safe) = (map.cell(Spot { x: 6, y: 8 })[2], map.cell(Spot { x: 10, y: 12 })[2])
+  (sinking, safe) = (map.cell(Spot { x: 6, y: 8 })[0], map.cell(Spot { x: 10, y: 12 })[0])
   expect sinking.symbol == 'f' and safe.symbol == 'g' and sinking.style != safe.style
 }
 

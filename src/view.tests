@@ -352,6 +352,7 @@ fn Player.expect_true_map(edit self) {
     if lit is some(key) {
       will_sink = tile is :stone(stone) and spot.steps_to(now.carrier.spot) > stone.strength
       expect (key.style == palette.sinking_key) == will_sink
+      expect map.cell(spot)[if text.starts_with("<") { 2 } else { 0 }] == key
     }
   }
 }
