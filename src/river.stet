@@ -124,6 +124,12 @@ pub fn River.drift(edit self) {
   }
 }
 
+// Returns the logs that a drift will let in at the top, once this many turns have gone by.
+pub fn River.logs_due(self, turns: Phase) -> List<Spot> {
+  due = @currents.filter(current => (current.phase + turns) % log_period < log_length)
+  due.map(current => Spot { x: current.column, y: 0 })
+}
+
 // Returns every spot that a current runs through, as the stones lie now.
 pub fn River.channels(self) -> Set<Spot> {
   var spots = Set<Spot>()

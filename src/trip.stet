@@ -6,6 +6,9 @@ import ./river { Place, River }
 
 pub type Move = bounce(Bounce) | wait
 
+pub const all_moves: List<Move> =
+  bounce.all_bounces().map(chosen => Move.bounce(chosen)) + [Move.wait]
+
 pub type Status = underway | splashed | won
 
 pub type Refusal = trip_is_over | not_on_bank | no_such_height | off_the_map

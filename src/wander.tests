@@ -1,0 +1,28 @@
+// Ways for a test to get into the middle of a trip.
+import ./keypad
+import ./outcome
+import ./round { Round }
+import ./trip { Move, Trip }
+
+pub fn moves_of(keys: Str) -> List<Move> {
+  keys.chars.map(
+    key => trip.all_moves.first_where(move => match move {
+      :bounce(chosen) => keypad.key_for(chosen) == key
+      :wait => key == ' '
+    }) else panic("{key} isn't a move")
+  )
+}
+
+// Picks one of the moves that keep her out of the water, if there are any.
+pub fn dry_move(from: Trip, choice: u8) -> Move? {
+  dry = trip.all_moves.filter(move => outcome.of(from, move) is not :refused(_) | :splashes)
+  if dry.is_empty() { none } else { dry[choice % dry.size] }
+}
+
+// The first choice is how far she follows the tested route, and she strays by the rest.
+pub fn along(round: Round, choices: [u8]) -> Trip {
+  var strayed = copy round.start
+  for move in round.tested_route[..choices[0] % round.tested_route.size] { strayed.play(move) }
+  for choice in choices[1..] { strayed.play(dry_move(strayed, choice) else break) }
+  strayed
+}
