@@ -121,6 +121,15 @@ fn Rules.carried(self, logs: Area, sunken: Area) -> Area {
   logs.without(sunken).lowered(0).union(to_left).union(to_right).without(@land)
 }
 
+// Returns every cell that she might ever land on.
+pub fn footing(start: Trip) -> Area {
+  rules = Rules(start)
+  var logs = Area.of(start.river.logs)
+  for arrival in rules.arrivals { logs = logs.union(arrival) }
+  for _ in 0..grid.rows { logs = logs.union(rules.carried(logs, rules.sunken)) }
+  logs.union(rules.land).union(rules.forks)
+}
+
 // Tests whether every route that wins from `other` wins from here too.
 pub fn Rules.is_as_good(self, position: Position, other: Position) -> Bool {
   for slot, spot in @counted {
