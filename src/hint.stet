@@ -1,0 +1,87 @@
+// What to tell a player who is stuck.
+import ./search { Verdict }
+import ./trip { Move, Trip }
+
+// These keep an answer within two seconds. They count work and not time, so that the same keys
+// always give the same hints.
+const steps_per_search = 600_000
+
+// Earlier turns share the steps of this many searches, which can halve 2,000 turns down to one.
+const full_searches = 11
+
+// Before those, the steps of one search are split this many ways.
+const glances = 32
+
+pub type Hint = way_home(List<Move>) | lost(back_to: Size) | unsettled(back_to: Size)
+
+// `past` has the trip as it was before each turn. The `known` routes are tried as well as a search,
+// and one of them has to win from the start.
+pub fn find(
+  now: Trip,
+  past: [Frozen<Trip>],
+  known: [List<Move>],
+  limit: Size = steps_per_search,
+) -> Hint {
+  (verdict, _) = assess(now, known, limit)
+  if verdict is :winnable(route) { return :way_home(route) }
+
+  back_to = turn_to_go_back_to(past, known, limit)
+  if verdict is :lost { :lost(back_to) } else { :unsettled(back_to) }
+}
+
+// Returns a verdict with the shortest win that's known or found, and the steps that it took.
+fn assess(from: Trip, known: [List<Move>], limit: Size) -> (Verdict, Int) {
+  if from.status is :splashed { return (:lost, 0) }
+  for move in trip.all_moves {
+    if from.is_won_by([move]) { return (:winnable([move]), 0) }
+  }
+
+  var steps = limit, verdict = search.settle(from, edit steps)
+  for route in known {
+    if verdict is :winnable(best) and best.size <= route.size { continue }
+    if from.is_won_by(route) { verdict = :winnable(route) }
+  }
+
+  (verdict, limit - steps)
+}
+
+// A run of hard turns could use up all the steps, so it first glances for an easy one after them.
+fn turn_to_go_back_to(past: [Frozen<Trip>], known: [List<Move>], limit: Size) -> Size {
+  var glance = Lookback {
+    known,
+    limit: limit / glances,
+    steps_left: limit,
+    tries_later_first: true,
+  }
+
+  easy = glance.latest_winnable(past, 1) else 0
+  var study = Lookback { known, limit, steps_left: full_searches * limit, tries_later_first: false }
+  study.latest_winnable(past, easy + 1) else easy
+}
+
+data Lookback {
+  known: [List<Move>],
+  limit: Size,
+  steps_left: Int,
+  // Which way it goes on from a turn that it can't settle.
+  tries_later_first: Bool,
+}
+
+// Looks at the turns from `first` on. A lost trip stays lost, so a settled turn rules out half.
+fn Lookback.latest_winnable(edit self, past: [Frozen<Trip>], first: Size) -> Size? {
+  if first >= past.size or @steps_left < @limit { return none }
+
+  middle = (first + past.size) / 2
+  (verdict, steps) = assess(past[middle], @known, @limit)
+  @steps_left -= steps
+  match verdict {
+    :winnable(_) => @latest_winnable(past, middle + 1) else middle
+    :lost => @latest_winnable(past[..middle], first)
+    :unsettled if @tries_later_first =>
+      @latest_winnable(past, middle + 1) else @latest_winnable(past[..middle], first)
+    :unsettled => {
+      earlier = @latest_winnable(past[..middle], first)
+      @latest_winnable(past, middle + 1) else earlier
+    }
+  }
+}
