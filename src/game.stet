@@ -1,5 +1,6 @@
 // An attempt at one river, with its history. This module knows nothing about the screen.
 import ./grid { Spot }
+import ./hint { Hint }
 import ./outcome { Outcome }
 import ./round { Round, Water }
 import ./trip { Move, Trip }
@@ -12,6 +13,10 @@ pub type Game {
   // What came of the latest key.
   pub readonly news: Outcome? = none,
   pub readonly undo_count: Size = 0,
+  // The answer that's showing, which lasts until the trip changes.
+  pub readonly hint: Hint? = none,
+  // The rest of each win that a hint began. With these, following a hint always lowers the count.
+  promises: List<List<Move>> = [],
   // A bounce is played at once, and then shown a cell at a time, so no key has to wait for it.
   cells_to_fly: Size = 0,
 }
@@ -41,6 +46,7 @@ pub fn Game.play(edit self, move: Move) {
   before = Frozen.of(@trip)
   @trip.play(move) catch _ { return }  // The news says why.
   @past.push(before)
+  @hint = none
   @cells_to_fly = if move is :wait { 0 } else { @trip.carrier.height - 1 }
 }
 
@@ -75,8 +81,17 @@ pub fn Game.undo(edit self) {
   before = @past.pop() else return
   @trip = before
   @news = none
+  @hint = none
   @undo_count += 1
   @cells_to_fly = 0
+}
+
+pub fn Game.ask_for_hint(edit self) {
+  if @hint is not none or @trip.status is :won { return }
+
+  answer = hint.find(@trip, @past, @promises + [@round.tested_route])
+  if answer is :way_home(route) { @promises.push_unique(route[1..]) }
+  @hint = answer
 }
 
 pub fn Game.restart(edit self) { self = Game.new(@round) }

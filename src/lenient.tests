@@ -1,4 +1,3 @@
-import ./bounce { Bounce }
 import ./round { Round, Water }
 import ./sketch { river_of }
 import ./wander

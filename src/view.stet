@@ -7,6 +7,7 @@ import ./chart
 import ./game { Game }
 import ./grid
 import ./help
+import ./hint { Hint }
 import ./keypad
 import ./palette
 import ./portrait
@@ -51,11 +52,12 @@ fn cramped_screen(edit app: App) {
 fn play_screen(edit app: App) {
   board(edit app.game, advice(app.game))
   ui.label(
-    "space wait   u undo   R retry   N next river   V view route   ? help   q quit",
+    "space wait  u undo  H hint  R retry  N next river  V route  ? help  q quit",
     style: palette.muted,
   )
   move_keys(edit app.game)
   river_keys(edit app.game)
+  if ui.is_pressed(:char('H')) { app.game.ask_for_hint() }
   if ui.is_pressed(:char('?')) { app.mode = :reading_help }
   if ui.is_pressed(:char('V')) { app.mode = :watching(Game.new(app.game.round)) }
 }
@@ -84,11 +86,11 @@ fn way_back(edit app: App) {
   if ui.is_pressed(:enter) or ui.is_pressed(:escape) { app.mode = :playing }
 }
 
-fn board(edit game: Game, hint: Str) {
+fn board(edit game: Game, advice_line: Str) {
   status_line(game)
   river_map(edit game)
   ui.label(news(game), style: palette.strong)
-  ui.label(hint)
+  ui.label(advice_line)
   ui.row(height: :fixed(pad_rows), () => {
     portrait.show(game.trip)
     ui.canvas((edit frame) => keypad.draw_pads(edit frame, game.trip))
@@ -130,6 +132,8 @@ fn news(game: Game) -> Text {
 }
 
 fn advice(game: Game) -> Text {
+  if game.hint is some(answer) { return hint_text(answer) }
+
   match game.trip.status {
     :won => "{score(game)} Press Enter for the next river."
     :splashed => "Press u to undo that bounce, or R to start this river again."
@@ -138,6 +142,17 @@ fn advice(game: Game) -> Text {
       "Press a letter that's lit on the map to bounce there, or ? for the rules."
     :underway if game.trip.letters.is_empty() => "The bag is empty. Get home on what's left!"
     :underway => ""
+  }
+}
+
+fn hint_text(answer: Hint) -> Text {
+  match answer {
+    :way_home(route) => {
+      key = if route[0] is :bounce(chosen) { "{keypad.key_for(chosen)}" } else { "space" }
+      "Hint: press {key}. You can be home in {route.size.with_noun("turn")}."
+    }
+    :lost(turn) => "This trip can't be won. Press U to go back to turn {turn}."
+    :unsettled(turn) => "No way home found. Press U to go back to turn {turn}."
   }
 }
 

@@ -441,3 +441,94 @@ test "she hides neither the log nor the lean of the stone that's beneath her" {
   _ = player.watch(150ms)
   expect player.map().text(player.app.game.trip.carrier.spot) == text
 }
+
+// Returns the advice line after these keys.
+fn Player.advice_after(edit self, keys: Str) -> Text { @press(keys).lines()[grid.rows + 2].trim() }
+
+// Presses H, and reads the key and the count off the screen.
+fn Player.ask(edit self) -> (Text, Int)? {
+  line = @advice_after("H")
+  ["Hint:", "press", key, "You", "can", "be", "home", "in", number, noun] =
+    line.words().list() else return none
+  expect noun == if number == "1" { "turn." } else { "turns." }
+  (if key == "space." { " " } else { key.trim_suffix(".") }, try number.to_int())
+}
+
+test "a hint names the one lit key that doesn't lose, and takes no turn" {
+  var player = Player.new(3, :wild)
+  _ = player.press("khhll")
+  before = player.watch(200ms)
+  mine = player.app.game.trip
+  expect player.ask() is some(("d", count)) and count >= 20
+  expect player.app.game.trip == mine and before.contains(each("Turn 5,", "d sinks it"))
+  for row, line in player.screen().lines() {
+    expect (line == before.lines()[row]) == (row != grid.rows + 2)
+  }
+}
+
+fn advice_on(number: u32, water: Water, keys: Str) -> Text {
+  var player = Player.new(number, water)
+  player.advice_after(keys)
+}
+
+test advice_on {
+  3, :wild, "khhllsawt"               => ""
+  3, :wild, "khhllsawtH"              => "This trip can't be won. Press U to go back to turn 5."
+  3, :calm, "kllthdfhtsfdhgH"         => "This trip can't be won. Press U to go back to turn 13."
+  1, :calm, "lllwH"                   => "This trip can't be won. Press U to go back to turn 3."
+  1, :calm, "llldhhlafjfwidakkgadjHH" => "Hint: press j. You can be home in 1 turn."
+}
+
+test hint_text {
+  :way_home([:wait, :wait]) => "Hint: press space. You can be home in 2 turns."
+  :unsettled(5)             => "No way home found. Press U to go back to turn 5."
+}
+
+fn Player.follow_hints_to_a_win(edit self) {
+  var promised = @app.game.round.tested_route.size
+  while @app.game.trip.status is not :won {
+    (key, count) = @ask() else panic("no key was named")
+    expect 1 <= count <= promised
+    promised = count - 1
+    _ = @press(key)
+  }
+}
+
+test "following the hints wins, with a count that falls from at most par" (
+  number: u32,
+  water: Water,
+) {
+  var player = Player.new(number, water)
+  player.follow_hints_to_a_win()
+}
+
+test "a hint outlasts a refused key, the rules, the replay and the question about quitting" {
+  var player = Player.new()
+  (keys, idle_key) = each(("H", "u"), ("H", "d"), ("lH", " "), ("lH", "q\r"), ("lllwH", "l"))
+  answer = player.advice_after(keys)
+  expect player.app.game.hint is not none
+  expect player.advice_after(each(idle_key, "?\r", "V\r")) == answer
+}
+
+test "a hint goes when the trip changes or starts afresh" {
+  var asker = Player.new(), other = Player.new()
+  key = each("g", " ", "u", "R", "N")
+  _ = (asker.press("kH{key}"), other.press("k{key}"))
+  expect asker.frame().runs() == other.frame().runs()
+}
+
+test "H does nothing after a win, or on any other screen" {
+  var player = Player.new()
+  (keys, columns) = each((player.winning_keys(), 80), ("l?", 80), ("lV", 80), ("lq", 80), ("l", 60))
+  _ = player.press(keys)
+  player.session.resize((columns, 24))
+  before = player.app
+  _ = player.press("H")
+  expect player.app == before
+}
+
+test "the bottom line has H, and fits the smallest terminal" {
+  var player = Player.new()
+  player.session.resize((78, 24))
+  expect player.screen().lines()[23].contains(each("space wait", "H hint", "q quit"))
+}
