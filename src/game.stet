@@ -94,6 +94,12 @@ pub fn Game.ask_for_hint(edit self) {
   @hint = answer
 }
 
+// Undoes back to the turn that a hint is offering, if one is.
+pub fn Game.go_back(edit self) {
+  some(:lost(turn) | :unsettled(turn)) = @hint else return
+  while @turns() > turn { @undo() }
+}
+
 pub fn Game.restart(edit self) { self = Game.new(@round) }
 
 table rougher(water: Water) -> Water {

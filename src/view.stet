@@ -58,6 +58,7 @@ fn play_screen(edit app: App) {
   move_keys(edit app.game)
   river_keys(edit app.game)
   if ui.is_pressed(:char('H')) { app.game.ask_for_hint() }
+  if ui.is_pressed(:char('U')) { app.game.go_back() }
   if ui.is_pressed(:char('?')) { app.mode = :reading_help }
   if ui.is_pressed(:char('V')) { app.mode = :watching(Game.new(app.game.round)) }
 }

@@ -2,6 +2,7 @@ import ./glyphs { Glyphs }
 import ./grid { Spot }
 import ./round { Round, Water }
 import ./trip
+import ./wander
 
 // The game on a screen with no terminal.
 type Player { app: App, session: ui.Session }
@@ -484,8 +485,8 @@ test hint_text {
   :unsettled(5)             => "No way home found. Press U to go back to turn 5."
 }
 
-fn Player.follow_hints_to_a_win(edit self) {
-  var promised = @app.game.round.tested_route.size
+fn Player.follow_hints_to_a_win(edit self, most_turns: Int) {
+  var promised = most_turns
   while @app.game.trip.status is not :won {
     (key, count) = @ask() else panic("no key was named")
     expect 1 <= count <= promised
@@ -499,7 +500,7 @@ test "following the hints wins, with a count that falls from at most par" (
   water: Water,
 ) {
   var player = Player.new(number, water)
-  player.follow_hints_to_a_win()
+  player.follow_hints_to_a_win(player.app.game.round.tested_route.size)
 }
 
 test "a hint outlasts a refused key, the rules, the replay and the question about quitting" {
@@ -531,4 +532,43 @@ test "the bottom line has H, and fits the smallest terminal" {
   var player = Player.new()
   player.session.resize((78, 24))
   expect player.screen().lines()[23].contains(each("space wait", "H hint", "q quit"))
+}
+
+test "U is the same as u that many times, and H then names a key" {
+  (number, water, keys, undos, good_keys) = each(
+    (u32(3), Water.wild, "khhllsawtH", 4, "d"),
+    (u32(3), Water.calm, "kllthdfhtsfdhgH", 1, "fij"),
+  )
+  var player = Player.new(number, water), by_hand = Player.new(number, water)
+  expect player.press("{keys}U") == by_hand.press(keys + "u".repeat(undos))
+  expect player.app == by_hand.app and player.app.game.undo_count == undos
+  expect player.ask() is some((key, _)) and good_keys.contains(key)
+}
+
+test "U does nothing unless it's offered" {
+  var player = Player.new()
+  _ = player.press(each("lllw", "lH", "lllwHu", "lllwHU", "lllwHUw", "lllwH?", "lllwHV", "lllwHq"))
+  before = player.app
+  _ = player.press("U")
+  expect player.app == before
+}
+
+test "the offer is still there after backing out of quitting" {
+  var player = Player.new()
+  expect player.press("lllwHq").contains("Abandon this trip?")
+  player.session.send_event(:key(:escape, :plain))
+  expect player.screen().contains("This trip can't be won. Press U to go back to turn 3.")
+  expect player.press("U").contains("Turn 3,")
+}
+
+test "wherever she strays, H and U get her home" (number: u32, water: Water, choices: [u8; 20]) {
+  var player = Player.new(number, water)
+  route = player.winning_keys()
+  _ = player.press(route[..choices[0] % route.size])
+  for choice in choices {
+    player.app.game.play(wander.dry_move(player.app.game.trip, choice) else break)
+  }
+
+  _ = player.press("HU")
+  player.follow_hints_to_a_win(Int.max_value())
 }
