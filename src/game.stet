@@ -15,6 +15,7 @@ pub type Game {
   pub readonly undo_count: Size = 0,
   // The answer that's showing, which lasts until the trip changes.
   pub readonly hint: Hint? = none,
+  pub readonly hint_count: Size = 0,
   // The rest of each win that a hint began. With these, following a hint always lowers the count.
   promises: List<List<Move>> = [],
   // A bounce is played at once, and then shown a cell at a time, so no key has to wait for it.
@@ -92,6 +93,7 @@ pub fn Game.ask_for_hint(edit self) {
   answer = hint.find(@trip, @past, @promises + [@round.tested_route])
   if answer is :way_home(route) { @promises.push_unique(route[1..]) }
   @hint = answer
+  @hint_count += 1
 }
 
 // Undoes back to the turn that a hint is offering, if one is.

@@ -136,7 +136,7 @@ fn advice(game: Game) -> Text {
   if game.hint is some(answer) { return hint_text(answer) }
 
   match game.trip.status {
-    :won => "{score(game)} Press Enter for the next river."
+    :won => win_advice(score(game))
     :splashed => "Press u to undo that bounce, or R to start this river again."
     :underway if game.trip.is_stranded() => "There's only water in reach. Press u to undo."
     :underway if game.turns() == 0 =>
@@ -157,6 +157,12 @@ fn hint_text(answer: Hint) -> Text {
   }
 }
 
+// A score in the thousands leaves less room for the rest.
+fn win_advice(score_text: Str) -> Text {
+  line = "{score_text} Press Enter for the next river."
+  if line.size <= chart.width { line } else { "{score_text} Enter goes on." }
+}
+
 fn score(game: Game) -> Text {
   over = game.turns() - game.round.tested_route.size
   against_par = if over < 0 {
@@ -167,7 +173,8 @@ fn score(game: Game) -> Text {
     "Right on par"
   }
 
-  "{against_par}, with {game.undo_count.with_noun("undo", "undos")}."
+  and_hints = if game.hint_count == 0 { "" } else { " and {game.hint_count.with_noun("hint")}" }
+  "{against_par}, with {game.undo_count.with_noun("undo", "undos")}{and_hints}."
 }
 
 table arrow(direction: Direction) -> tui.Key {

@@ -501,6 +501,7 @@ test "following the hints wins, with a count that falls from at most par" (
 ) {
   var player = Player.new(number, water)
   player.follow_hints_to_a_win(player.app.game.round.tested_route.size)
+  expect player.screen().contains("with 0 undos and {player.app.game.turns()} hints.")
 }
 
 test "a hint outlasts a refused key, the rules, the replay and the question about quitting" {
@@ -571,4 +572,33 @@ test "wherever she strays, H and U get her home" (number: u32, water: Water, cho
 
   _ = player.press("HU")
   player.follow_hints_to_a_win(Int.max_value())
+}
+
+test "a win owns up to each answer, which only a retry takes back" {
+  win = "llldhhlafjfwidakkgadj"
+  (number, water, keys, words) = each(
+    (
+      u32(3),
+      Water.wild,
+      "khhllsawtHUddlhtfiafsjkgdtiajfa",
+      "3 under par, with 4 undos and 1 hint.",
+    ),
+    (u32(1), Water.calm, "{win}HHj", "4 under par, with 0 undos and 1 hint."),
+    (u32(1), Water.calm, "{win}HHjH", "4 under par, with 0 undos and 1 hint."),
+    (u32(1), Water.calm, "HdH?\rH{win}j", "4 under par, with 0 undos and 1 hint."),
+    (u32(1), Water.calm, "HlHuH{win}j", "4 under par, with 1 undo and 3 hints."),
+    (u32(1), Water.calm, "HlHR{win}j", "4 under par, with 0 undos."),
+  )
+  expect advice_on(number, water, keys) == "{words} Press Enter for the next river."
+}
+
+test "a new river starts the count of hints again" {
+  var player = Player.new()
+  _ = player.press(each("HN", "H{player.winning_keys()}\r"))
+  expect player.press(player.winning_keys()).contains("with 0 undos. Press")
+}
+
+test "a score in the thousands still fits" {
+  words = "1000 over par, with 1,003 undos and 1,000 hints."
+  expect win_advice(words).starts_with(words) and win_advice(words).size <= 78
 }
