@@ -96,6 +96,10 @@ pub fn Game.ask_for_hint(edit self) {
   @hint_count += 1
 }
 
+pub fn Game.hinted_move(self) -> Move? {
+  if @hint is some(:way_home(route)) { route[0] } else { none }
+}
+
 // Undoes back to the turn that a hint is offering, if one is.
 pub fn Game.go_back(edit self) {
   some(:lost(turn) | :unsettled(turn)) = @hint else return

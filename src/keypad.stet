@@ -5,7 +5,7 @@ import ./bounce { Bounce, Direction, Effort }
 import ./chart
 import ./outcome { Outcome }
 import ./palette
-import ./trip { Trip }
+import ./trip { Move, Trip }
 
 const pad_width = 23
 
@@ -36,11 +36,16 @@ claim every forecast: Outcome {
   (tag_style(forecast) is none) == (forecast is :splashes | :refused(_) | :waits)
 }
 
+fn marked(style: Style, chosen: Bounce, hinted: Move?) -> Style {
+  if hinted == Move.bounce(chosen) { palette.hinted(style) } else { style }
+}
+
 // Marks each piece of footing that's in reach with the key that lands on it.
-pub fn tag_chart(edit frame: Frame, trip: Trip) {
+pub fn tag_chart(edit frame: Frame, trip: Trip, hinted: Move? = none) {
   for chosen in bounce.all_bounces() {
     landing = trip.carrier.next(chosen) else continue
-    style = tag_style(outcome.of(trip, :bounce(chosen))) else continue
+    tag = tag_style(outcome.of(trip, :bounce(chosen))) else continue
+    style = marked(tag, chosen, hinted)
     chart.tag(edit frame, trip, landing.spot, Run { text: "{key_for(chosen)}", style })
   }
 }
@@ -52,7 +57,7 @@ table place_in_pad(direction: Direction) -> (Int, Int) {
   :down  => (5, 3)
 }
 
-pub fn draw_pads(edit frame: Frame, trip: Trip) {
+pub fn draw_pads(edit frame: Frame, trip: Trip, hinted: Move? = none) {
   for effort in Effort.all {
     left = Int(effort) * pad_width
     height = effort.applied_to(trip.carrier.height) else {
@@ -66,8 +71,9 @@ pub fn draw_pads(edit frame: Frame, trip: Trip) {
       forecast = outcome.of(trip, :bounce(chosen))
       tag = tag_style(forecast)
       (x, y) = place_in_pad(direction)
-      frame.put(left + x, y, "{key_for(chosen)}", tag else palette.muted)
-      frame.append(" {forecast.preview()}", if tag is none { palette.muted } else { palette.plain })
+      words_style = if tag is none { palette.muted } else { palette.plain }
+      frame.put(left + x, y, "{key_for(chosen)}", marked(tag else palette.muted, chosen, hinted))
+      frame.append(" {forecast.preview()}", marked(words_style, chosen, hinted))
     }
   }
 }

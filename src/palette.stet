@@ -24,6 +24,9 @@ pub const safe_key = ink(16, 120, bold: true)
 pub const sinking_key = Style { ..ink(16, 209, bold: true), underline: true }
 pub const goal_key = ink(16, 226, bold: true)
 
+// This shows without color too, and leaves a key its warning.
+pub fn hinted(style: Style) -> Style { Style { ..style, reverse: true } }
+
 pub const plain = Style {}
 pub const strong = Style { bold: true }
 pub const muted = Style { dim: true }

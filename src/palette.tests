@@ -16,3 +16,11 @@ test "the warning is like nothing else that a stone's cell can have, with color 
   other = each(safe_key, goal_key, stone, carrier)
   expect as_shown(sinking_key, support) != as_shown(other, support)
 }
+
+test "a hinted key is like no other, and still warns, with color or without" {
+  support: ColorSupport = each(:no_color, :ansi16, :ansi256, :true_color)
+  key = each(safe_key, sinking_key, goal_key)
+  other = each(safe_key, sinking_key, goal_key, stone, log, grass, carrier)
+  expect as_shown(hinted(key), support) != as_shown(other, support)
+  expect as_shown(hinted(key), support).underline == (key == sinking_key)
+}

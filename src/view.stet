@@ -94,7 +94,7 @@ fn board(edit game: Game, advice_line: Str) {
   ui.label(advice_line)
   ui.row(height: :fixed(pad_rows), () => {
     portrait.show(game.trip)
-    ui.canvas((edit frame) => keypad.draw_pads(edit frame, game.trip))
+    ui.canvas((edit frame) => keypad.draw_pads(edit frame, game.trip, game.hinted_move()))
   })
 }
 
@@ -107,7 +107,7 @@ fn river_map(edit game: Game) {
       chart.draw_flying_carrier(edit frame, over)
     } else {
       chart.draw_river(edit frame, game.trip)
-      keypad.tag_chart(edit frame, game.trip)
+      keypad.tag_chart(edit frame, game.trip, game.hinted_move())
       chart.draw_carrier(edit frame, game.trip)
     }
   })

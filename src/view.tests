@@ -352,7 +352,7 @@ fn Player.expect_true_map(edit self) {
     expect lit?.symbol == if can_land { key_that_reaches(now.carrier, spot) } else { none }
     if lit is some(key) {
       will_sink = tile is :stone(stone) and spot.steps_to(now.carrier.spot) > stone.strength
-      expect (key.style == palette.sinking_key) == will_sink
+      expect (tui.Style { ..key.style, reverse: false } == palette.sinking_key) == will_sink
       expect map.cell(spot)[if text.starts_with("<") { 2 } else { 0 }] == key
     }
   }
@@ -485,12 +485,21 @@ test hint_text {
   :unsettled(5)             => "No way home found. Press U to go back to turn 5."
 }
 
+// Returns those on the map, and then those on the pads.
+fn Player.letters_that_stand_out(edit self) -> List<Text> {
+  runs = @frame().runs().flat_map(line => line.filter(run => run.style.reverse))
+  runs.filter(run => run.text.size == 1).map(run => copy run.text)
+}
+
 fn Player.follow_hints_to_a_win(edit self, most_turns: Int) {
   var promised = most_turns
   while @app.game.trip.status is not :won {
     (key, count) = @ask() else panic("no key was named")
     expect 1 <= count <= promised
     promised = count - 1
+    _ = @watch(150ms)
+    @expect_true_map()
+    expect @letters_that_stand_out() == if key == " " { [] } else { [key, key] }
     _ = @press(key)
   }
 }
@@ -601,4 +610,14 @@ test "a new river starts the count of hints again" {
 test "a score in the thousands still fits" {
   words = "1000 over par, with 1,003 undos and 1,000 hints."
   expect win_advice(words).starts_with(words) and win_advice(words).size <= 78
+}
+
+test "a hinted key keeps its warning, on the map and on its pad" {
+  var player = Player.new(3, :wild)
+  _ = player.press("khhll")
+  _ = player.watch(150ms)
+  expect player.letters_that_stand_out().is_empty()
+  _ = player.press("H")
+  warning = tui.Run { text: "d", style: tui.Style { ..palette.sinking_key, reverse: true } }
+  expect player.frame().runs().count(line => line.has(warning)) == 2
 }
