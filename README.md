@@ -25,6 +25,8 @@ Each key picks a direction, and makes the next bounce one lower, the same or one
 |-|-|
 | Space | Wait a turn, on a bank |
 | u or Backspace | Undo a turn |
+| H | Ask for a hint |
+| U | Go back to the turn that a hint offers, as if by pressing u that many times |
 | R | Retry this river |
 | N | Go to the next river. After a win, Enter does too, and the water gets rougher, up to wild |
 | V | Watch the round trip that this river was built around. Its length is par, and can often be beaten |

@@ -30,6 +30,11 @@ pub fn show() {
   legend(" ↘ ", palette.eddy, "a sunken stone, which turns the current and is no footing")
   legend(" h ", palette.safe_key, "the key that lands there")
   legend(" l ", palette.sinking_key, "the same, but the stone will sink")
+  legend(
+    " d ",
+    palette.hinted(palette.safe_key),
+    "a hint, from H. If H finds no way home, U goes back to a turn with one",
+  )
   ui.spacer()
 }
 

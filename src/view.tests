@@ -621,3 +621,11 @@ test "a hinted key keeps its warning, on the map and on its pad" {
   warning = tui.Run { text: "d", style: tui.Style { ..palette.sinking_key, reverse: true } }
   expect player.frame().runs().count(line => line.has(warning)) == 2
 }
+
+test "the rules explain H and U, and fit the smallest terminal" {
+  var player = Player.new()
+  player.session.resize((78, 24))
+  rules = player.press("?")
+  expect rules.contains(each("POGO ACROSS", "a hint, from H", "U goes back", "q quit"))
+  expect not rules.contains("…")
+}
