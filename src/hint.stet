@@ -4,7 +4,7 @@ import ./trip { Move, Trip }
 
 // These keep an answer within two seconds. They count work and not time, so that the same keys
 // always give the same hints.
-const steps_per_search = 600_000
+const steps_per_search = 1_000_000
 
 // Earlier turns share the steps of this many searches, which can halve 2,000 turns down to one.
 const full_searches = 11

@@ -139,14 +139,18 @@ pub fn Rules.is_as_good(self, position: Position, other: Position) -> Bool {
     if mine < theirs or (mine > theirs and not @forks.has(spot)) { return false }
   }
 
-  Position { ..position, endurance: other.endurance } == other
+  extra_letters = position.bag & ~other.bag
+  extra_letters == 0
+    and position.carrier == other.carrier
+    and position.phase == other.phase
+    and position.logs == other.logs
 }
 
 // If one position is as good as another, they have the same fingerprint.
 pub fn Rules.fingerprint(self, position: Position) -> u64 {
   Landing { spot, height } = position.carrier
   var mixed = position.logs.fingerprint()
-  for part in [u64(spot.x), u64(spot.y), u64(height), u64(position.bag), u64(position.phase)] {
+  for part in [u64(spot.x), u64(spot.y), u64(height), u64(position.phase)] {
     mixed = area.mix(mixed, part)
   }
 

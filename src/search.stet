@@ -8,8 +8,8 @@ import ./trip { Move, Trip }
 
 pub type Verdict = winnable(List<Move>) | lost | unsettled
 
-// Each bounce or wait that's tried without a splash uses one of the steps, and so does each
-// comparison of two positions. More steps never change a verdict, except for :unsettled.
+// Each move that's tried uses one of the steps, and so does each comparison of two positions. More
+// steps never change a verdict, except for :unsettled.
 pub fn settle(start: Trip, edit steps: Size) -> Verdict {
   require start.status is :underway
 
@@ -46,8 +46,8 @@ fn explore(rules: Rules, distances: Distances, edit steps: Size) -> Verdict {
   queue.push((0, 0), (a, b) => a < b)
   while queue.pop((a, b) => a < b) is some((_, at)) {
     for move in trip.all_moves {
-      position = rules.after(nodes[at].position, move) else continue
       take_step(edit steps)
+      position = rules.after(nodes[at].position, move) else continue
       if rules.is_win(position) { return :winnable(route_to(nodes, at) + [move]) }
 
       fingerprint = rules.fingerprint(position)

@@ -7,7 +7,7 @@ import ./route
 import ./sketch { river_of }
 import ./wander
 
-fn verdict_on(start: Trip, limit: Size = 600_000) -> Verdict {
+fn verdict_on(start: Trip, limit: Size = 1_000_000) -> Verdict {
   var steps = limit
   settle(start, edit steps)
 }
