@@ -353,6 +353,7 @@ fn Player.expect_true_map(edit self) {
     if lit is some(key) {
       will_sink = tile is :stone(stone) and spot.steps_to(now.carrier.spot) > stone.strength
       expect (tui.Style { ..key.style, reverse: false } == palette.sinking_key) == will_sink
+      expect @app.game.hint is not none or not key.style.reverse
       expect map.cell(spot)[if text.starts_with("<") { 2 } else { 0 }] == key
     }
   }
@@ -628,4 +629,20 @@ test "the rules explain H and U, and fit the smallest terminal" {
   rules = player.press("?")
   expect rules.contains(each("POGO ACROSS", "a hint, from H", "U goes back", "q quit"))
   expect not rules.contains("…")
+}
+
+test "a trip that was lost a thousand turns ago gets the same answer" {
+  var player = Player.new(3, :wild)
+  for move in wander.moves_of("khhllsaw" + "hf".repeat(500)) { player.app.game.play(move) }
+  expect player.press("U").contains("Turn 1008,")
+  expect player.advice_after("H") == "This trip can't be won. Press U to go back to turn 5."
+  expect player.press("U").contains("Turn 5,") and player.app.game.undo_count == 1003
+}
+
+test "a position that's too hard to settle offers one that isn't" {
+  var player = Player.new(42)
+  expect player.advice_after("ihhllhhh gtgs si i gftfttaalfjH")
+    == "No way home found. Press U to go back to turn 29."
+  expect player.press("U").contains("Turn 29,")
+  player.follow_hints_to_a_win(Int.max_value())
 }
