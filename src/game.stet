@@ -21,6 +21,16 @@ pub type Game {
   // A bounce is played at once, and then shown a cell at a time, so no key has to wait for it.
   cells_to_fly: Size = 0,
 }
+  // The hint that's showing is never false or stale.
+  claim if @hint is some(answer) { answer.is_true_of(@trip) }
+  claim if @hint is some(:lost(turn) | :unsettled(turn)) {
+    turn < @past.size and @past[turn].can_be_won()
+  }
+  claim if @past.is_empty() {
+    identical(@trip, @round.start)
+  } else {
+    identical(@past[0], Frozen.of(@round.start))
+  }
 
 pub fn Game.new(take round: Round) -> Game { Game { trip: round.start, round } }
 
@@ -88,6 +98,29 @@ pub fn Game.undo(edit self) {
 }
 
 pub fn Game.ask_for_hint(edit self) {
+  // Asking never changes the trip, or what undo would bring back.
+  claim identical(@trip, old @trip)
+    and identical(@past, old @past)
+    and @undo_count == old @undo_count
+
+  spec is_answered = (old @hint) is none and (old @trip).status is not :won
+  claim if is_answered {
+    @hint is not none and @hint_count == old @hint_count + 1
+  } else {
+    identical(self, old self)
+  }
+
+  claim if is_answered and @hint is some(given) {
+    (if @turns() == 0 { given.is_within(@round.tested_route.size) })
+      and (every move: Move {
+        if @trip.wins([move]) { given.is_within(1) }
+      })
+      and (every route in old @promises {
+        if @trip.wins(route) { given.is_within(route.size) }
+      })
+      and (if given is :way_home(route) { @promises.has(route[1..]) })
+  }
+
   if @hint is not none or @trip.status is :won { return }
 
   answer = hint.find(@trip, @past, @promises + [@round.tested_route])
@@ -96,14 +129,45 @@ pub fn Game.ask_for_hint(edit self) {
   @hint_count += 1
 }
 
+// Asks, presses the key that's named, and asks again. Returns none if no new key is named.
+fn keeps_its_promise(start: Game) -> Bool? {
+  if start.hint is not none { return none }
+  var played = copy start
+  played.ask_for_hint()
+  some(:way_home(route)) = copy played.hint else return none
+  played.play(route[0])
+  played.ask_for_hint()
+  played.trip.status is :won or (played.hint is some(:way_home(rest)) and rest.size < route.size)
+}
+
+pub proof fn following_a_hint_wins_or_lowers_the_count(start: Game) {
+  claim keeps_its_promise(start) != false
+}
+
 pub fn Game.hinted_move(self) -> Move? {
   if @hint is some(:way_home(route)) { route[0] } else { none }
 }
 
 // Undoes back to the turn that a hint is offering, if one is.
 pub fn Game.go_back(edit self) {
+  claim if (old @hint) is some(:lost(offered) | :unsettled(offered)) {
+    identical((old @past)[..=offered], @past + [Frozen.of(@trip)])
+      and @undo_count == old @undo_count + (old @past).size - offered
+  } else {
+    identical(self, old self)
+  }
+
   some(:lost(turn) | :unsettled(turn)) = @hint else return
-  while @turns() > turn { @undo() }
+  while @turns() > turn {
+    invariant turn <= @turns() < (old @past).size + 1
+    invariant identical(
+      (old @past + [Frozen.of(old @trip)])[..=@turns()],
+      @past + [Frozen.of(@trip)],
+    )
+    invariant @undo_count + @turns() == old @undo_count + (old @past).size
+
+    @undo()
+  }
 }
 
 pub fn Game.restart(edit self) { self = Game.new(@round) }

@@ -14,6 +14,15 @@ const glances = 32
 
 pub type Hint = way_home(List<Move>) | lost(back_to: Size) | unsettled(back_to: Size)
 
+pub spec fn Hint.is_true_of(self, now: Trip) -> Bool {
+  if self is :way_home(route) { not route.is_empty() and now.wins(route) }
+}
+
+// It names a key, with a count of at most this.
+pub spec fn Hint.is_within(self, turns: Int) -> Bool {
+  self is :way_home(route) and route.size <= turns
+}
+
 // `past` has the trip as it was before each turn. The `known` routes are tried as well as a search,
 // and one of them has to win from the start.
 pub fn find(
@@ -22,6 +31,21 @@ pub fn find(
   known: [List<Move>],
   limit: Size = steps_per_search,
 ) -> Hint {
+  require now.status is not :won
+
+  claim result.is_true_of(now)
+  claim if result is :lost(turn) | :unsettled(turn) {
+    turn == 0 or (turn < past.size and past[turn].can_be_won())
+  }
+
+  claim every route in known {
+    if now.wins(route) { result.is_within(route.size) }
+  }
+
+  claim every move: Move {
+    if now.wins([move]) { result.is_within(1) }
+  }
+
   (verdict, _) = assess(now, known, limit)
   if verdict is :winnable(route) { return :way_home(route) }
 
@@ -31,6 +55,15 @@ pub fn find(
 
 // Returns a verdict with the shortest win that's known or found, and the steps that it took.
 fn assess(from: Trip, known: [List<Move>], limit: Size) -> (Verdict, Int) {
+  claim if result.0 is :winnable(best) { from.wins(best) }
+  claim every route in known {
+    if from.wins(route) { result.0 is :winnable(best) and best.size <= route.size }
+  }
+
+  claim every move: Move {
+    if from.wins([move]) { result.0 is :winnable(best) and best.size == 1 }
+  }
+
   if from.status is :splashed { return (:lost, 0) }
   for move in trip.all_moves {
     if from.is_won_by([move]) { return (:winnable([move]), 0) }
@@ -47,6 +80,8 @@ fn assess(from: Trip, known: [List<Move>], limit: Size) -> (Verdict, Int) {
 
 // A run of hard turns could use up all the steps, so it first glances for an easy one after them.
 fn turn_to_go_back_to(past: [Frozen<Trip>], known: [List<Move>], limit: Size) -> Size {
+  claim result == 0 or (result < past.size and past[result].can_be_won())
+
   var glance = Lookback {
     known,
     limit: limit / glances,
@@ -69,6 +104,8 @@ data Lookback {
 
 // Looks at the turns from `first` on. A lost trip stays lost, so a settled turn rules out half.
 fn Lookback.latest_winnable(edit self, past: [Frozen<Trip>], first: Size) -> Size? {
+  claim if result is some(turn) { turn < past.size and past[turn].can_be_won() }
+
   if first >= past.size or @steps_left < @limit { return none }
 
   middle = (first + past.size) / 2

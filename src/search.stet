@@ -13,6 +13,8 @@ pub type Verdict = winnable(List<Move>) | lost | unsettled
 pub fn settle(start: Trip, edit steps: Size) -> Verdict {
   require start.status is :underway
 
+  claim if result is :winnable(route) { start.wins(route) }
+
   var rules = Rules(start)
   distances = Distances(start)
   loop {

@@ -9,6 +9,8 @@ pub type Move = bounce(Bounce) | wait
 pub const all_moves: List<Move> =
   bounce.all_bounces().map(chosen => Move.bounce(chosen)) + [Move.wait]
 
+claim every move: Move { all_moves.has(move) }
+
 pub type Status = underway | splashed | won
 
 pub type Refusal = trip_is_over | not_on_bank | no_such_height | off_the_map
@@ -171,10 +173,30 @@ fn Trip.land(edit self, landing: Landing) {
   }
 }
 
-// Tests whether these moves are all allowed, and end in a win.
+// Returns the trip a turn later, or none if the move is refused.
+pub fn Trip.after(self, move: Move) -> Trip? {
+  var next = copy self
+  next.play(move) catch _ { return none }
+  next
+}
+
+// These moves are all allowed, and end in a win.
+pub spec fn Trip.wins(self, moves: [Move]) -> Bool {
+  if moves.is_empty() { return @status is :won }
+  @after(moves[0]) is some(next) and next.wins(moves[1..])
+}
+
+pub spec fn Trip.can_be_won(self) -> Bool {
+  any moves: List<Move> { @wins(moves) }
+}
+
 pub fn Trip.is_won_by(self, moves: [Move]) -> Bool {
+  claim result == @wins(moves)
+
   var trip = copy self
-  for move in moves {
+  for turn, move in moves {
+    invariant @wins(moves) == trip.wins(moves[turn..])
+
     trip.play(move) catch _ { return false }
   }
 

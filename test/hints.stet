@@ -29,6 +29,7 @@ fn time_hint(river: Int, water: Str, keys: Str, answer: Str, back_to: Int) -> Du
   terminal.add("UH".bytes)
   wait_for(terminal, edit screen, "Hint: press")
   wait_for(terminal, edit screen, "Turn {back_to},")
+  _ = take child
   took
 }
 
