@@ -4,6 +4,8 @@ import ./grid { Spot, rows }
 pub type Area { lines: [u32; rows] = [0; rows] }
 
 pub fn Area.of(spots: [Spot]) -> Area {
+  claim every spot: Spot { result.has(spot) == spots.has(spot) }
+
   var area = Area {}
   for spot in spots { area.add(spot) }
   area
@@ -11,21 +13,31 @@ pub fn Area.of(spots: [Spot]) -> Area {
 
 pub fn Area.has(self, spot: Spot) -> Bool { ((@lines[spot.y] >> spot.x) & 1) == 1 }
 
-pub fn Area.add(edit self, spot: Spot) { @lines[spot.y] |= u32(1) << spot.x }
+pub fn Area.add(edit self, spot: Spot) {
+  claim every other: Spot { @has(other) == (other == spot or (old self).has(other)) }
+
+  @lines[spot.y] |= u32(1) << spot.x
+}
 
 pub fn Area.union(self, other: Area) -> Area {
+  claim every spot: Spot { result.has(spot) == (@has(spot) or other.has(spot)) }
+
   var both = Area {}
   for y in 0..rows { both.lines[y] = @lines[y] | other.lines[y] }
   both
 }
 
 pub fn Area.within(self, other: Area) -> Area {
+  claim every spot: Spot { result.has(spot) == (@has(spot) and other.has(spot)) }
+
   var inside = Area {}
   for y in 0..rows { inside.lines[y] = @lines[y] & other.lines[y] }
   inside
 }
 
 pub fn Area.without(self, other: Area) -> Area {
+  claim every spot: Spot { result.has(spot) == (@has(spot) and not other.has(spot)) }
+
   var outside = Area {}
   for y in 0..rows { outside.lines[y] = @lines[y] & ~other.lines[y] }
   outside
@@ -36,6 +48,10 @@ const whole_line: u32 = (1 << grid.columns) - 1
 // Moves every cell one row down and `dx` to the right. Those that leave the map are gone.
 pub fn Area.lowered(self, dx: Int) -> Area {
   require -1 <= dx <= 1
+
+  claim every spot: Spot {
+    if spot.shifted(dx, 1) is some(below) { result.has(below) == @has(spot) }
+  }
 
   var moved = Area {}
   for y in 1..rows {

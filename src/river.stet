@@ -76,7 +76,7 @@ pub fn River.strike(edit self, spot: Spot, height: Height) {
 }
 
 // A log goes one cell straight downstream, unless a sunken stone turns it aside, and never ashore.
-spec fn River.carries(self, from: Spot, to: Spot) -> Bool {
+pub spec fn River.carries(self, from: Spot, to: Spot) -> Bool {
   to.y == from.y + 1
     and @tile(to) is not :land(_)
     and to.x - from.x == match @tile(from) {
@@ -124,8 +124,29 @@ pub fn River.drift(edit self) {
   }
 }
 
+pub spec fn River.is_log_due(self, spot: Spot, turns: Int) -> Bool {
+  spot.y == 0
+    and any current in @currents { current.column == spot.x and (current.phase + turns) % 5 < 2 }
+}
+
+pub proof fn logs_come_when_due(before: River, after: River) {
+  require after.has_drifted_once(before)
+
+  claim every spot in after.logs {
+    before.is_log_due(spot, 0) or any log in before.logs { after.carries(log, spot) }
+  }
+
+  claim every spot: Spot {
+    every turns in 0..5 {
+      if after.is_log_due(spot, turns) { before.is_log_due(spot, (turns + 1) % 5) }
+    }
+  }
+}
+
 // Returns the logs that a drift will let in at the top, once this many turns have gone by.
 pub fn River.logs_due(self, turns: Phase) -> List<Spot> {
+  claim every spot: Spot { result.has(spot) == @is_log_due(spot, turns) }
+
   due = @currents.filter(current => (current.phase + turns) % log_period < log_length)
   due.map(current => Spot { x: current.column, y: 0 })
 }
