@@ -3,6 +3,8 @@
 //
 // At first no stone wears, and a log that passes one goes both straight on and the way that it
 // leans, as if it both stood and had sunk. `tighten` takes that back, one stone at a time.
+part proofs/lenient
+
 import ./area { Area }
 import ./bounce { Landing }
 import ./grid { Spot }
@@ -13,7 +15,7 @@ import ./trip { Move, Trip }
 const max_counted = 32
 
 pub type Rules {
-  start: Trip,
+  pub readonly start: Trip,
   // The stones that wear.
   counted: List<Spot> = [],
   // The stones that send logs both ways.
@@ -24,6 +26,23 @@ pub type Rules {
   // The logs that come in at the top, for each turn of their period.
   arrivals: [Area; log_period],
 }
+  claim @counted.size <= max_counted
+  claim every slot, spot in @counted {
+    @counted.find(spot) == slot and @start.river.tile(spot) is :stone(_)
+  }
+  claim every spot: Spot {
+    if @start.river.tile(spot) is :stone(_) { @forks.has(spot) or @counted.has(spot) }
+  }
+  claim every spot: Spot { @sunken.has(spot) == (@start.river.tile(spot) is :sunken(_)) }
+  claim every spot: Spot {
+    @leaning_left.has(spot) == leans_left(@start.river.tile(spot))
+  }
+  claim every spot: Spot { @land.has(spot) == (@start.river.tile(spot) is :land(_)) }
+  claim every turns in 0..log_period {
+    every spot: Spot {
+      @arrivals[turns].has(spot) == @start.river.is_log_due(spot, turns)
+    }
+  }
 
 // A bit for each place that she has a letter for.
 pub type Bag = u8
@@ -40,10 +59,18 @@ pub data Position {
 }
 
 fn area_where(water: River, is_wanted: fn(Tile) -> Bool) -> Area {
+  claim every spot: Spot { result.has(spot) == is_wanted(water.tile(spot)) }
+
   Area.of(grid.all_spots().filter(spot => is_wanted(water.tile(spot))))
 }
 
+fn leans_left(tile: Tile) -> Bool {
+  tile is :sunken(:left) | :stone(river.Stone { lean: :left, .. })
+}
+
 pub fn Rules.new(start: Trip) -> Rules {
+  claim identical(result.start, start)
+
   water = start.river
   var arrivals = [Area.of([]); log_period]
   for turns in 0..log_period { arrivals[turns] = Area.of(water.logs_due(turns)) }
@@ -51,10 +78,7 @@ pub fn Rules.new(start: Trip) -> Rules {
     start,
     forks: area_where(water, tile => tile is :stone(_)),
     sunken: area_where(water, tile => tile is :sunken(_)),
-    leaning_left: area_where(
-      water,
-      tile => tile is :sunken(:left) | :stone(river.Stone { lean: :left, .. }),
-    ),
+    leaning_left: area_where(water, tile => leans_left(tile)),
     land: area_where(water, tile => tile is :land(_)),
     arrivals,
   }
@@ -64,7 +88,42 @@ fn endurance_of(tile: Tile) -> u8 {
   if tile is :stone(stone) { u8(stone.strength + 1) } else { 0 }
 }
 
+// The position is at least as good for her as the real trip is.
+pub spec fn Rules.covers(self, position: Position, real: Trip) -> Bool {
+  position.carrier == real.carrier
+    and has_only(position.bag, real.letters)
+    and @covers_stones(position.endurance, real.river)
+    and @covers_logs(position.logs, position.phase, real.river)
+}
+
+spec fn has_only(bag: Bag, letters: [Place]) -> Bool {
+  bag < 128 and every place: Place { (bag & letter_for(place)) == 0 or letters.has(place) }
+}
+
+spec fn is_worn_from(now: Tile, first: Tile) -> Bool {
+  :stone(stone) = first else return now == first
+  now == :sunken(stone.lean) or (now is :stone(worn) and worn.lean == stone.lean)
+}
+
+spec fn Rules.covers_stones(self, endurance: [u8; max_counted], real: River) -> Bool {
+  (every spot: Spot { is_worn_from(real.tile(spot), @start.river.tile(spot)) })
+    and every slot, spot in @counted {
+      truth = endurance_of(real.tile(spot))
+      if @forks.has(spot) { endurance[slot] >= truth } else { endurance[slot] == truth }
+    }
+}
+
+spec fn Rules.covers_logs(self, logs: Area, phase: Phase, real: River) -> Bool {
+  (every log in real.logs { logs.has(log) }) and every turns in 0..log_period {
+    every spot: Spot {
+      if real.is_log_due(spot, turns) { @arrivals[(phase + turns) % log_period].has(spot) }
+    }
+  }
+}
+
 pub fn Rules.first_position(self) -> Position {
+  claim @covers(result, @start)
+
   var bag: Bag = 0, endurance = [u8(0); max_counted]
   for place in @start.letters { bag |= letter_for(place) }
   for slot, spot in @counted { endurance[slot] = endurance_of(@start.river.tile(spot)) }
@@ -105,6 +164,14 @@ fn Rules.landed(self, from: Position, landing: Landing) -> Position? {
 
 // Returns the stones that no log gets straight past.
 fn Rules.sunken_in(self, position: Position) -> Area {
+  claim every spot: Spot {
+    result.has(spot)
+      == (@sunken.has(spot)
+        or (not @forks.has(spot)
+          and @counted.find(spot) is some(slot)
+          and position.endurance[slot] == 0))
+  }
+
   var sunken = @sunken
   for slot, spot in @counted {
     if position.endurance[slot] == 0 and not @forks.has(spot) { sunken.add(spot) }
@@ -132,6 +199,10 @@ pub fn footing(start: Trip) -> Area {
 
 // Tests whether every route that wins from `other` wins from here too.
 pub fn Rules.is_as_good(self, position: Position, other: Position) -> Bool {
+  claim every real: Trip {
+    if result and @covers(other, real) { @covers(position, real) }
+  }
+
   for slot, spot in @counted {
     (mine, theirs) = (position.endurance[slot], other.endurance[slot])
 
@@ -168,9 +239,12 @@ data Turn { logs: Area, sunken: Area, river: River }
 // Given a route that these rules allow and that really ends in a splash, gets stricter about the
 // stone that's to blame. Returns false if there's no room to count that stone's wear.
 pub fn Rules.tighten(edit self, route: [Move]) -> Bool {
+  claim identical(@start, old @start)
+
   (turns, splash) = @replay_to_splash(route)
   has_missed_stone = @start.river.tile(splash) is :stone(_) and not @counted.has(splash)
   stone = if has_missed_stone { splash } else { @false_fork(turns, splash) }
+  if @start.river.tile(stone) is not :stone(_) { panic("the rules differ only about stones") }
   if not @counted.has(stone) {
     if @counted.size == max_counted { return false }
     @counted.push(stone)
@@ -208,4 +282,29 @@ fn Rules.false_fork(self, turns: [Turn], missing_log: Spot) -> Spot {
   }
 
   panic("the logs start out as they really are")
+}
+
+// Whatever she really does without a splash, these rules allow, and they see any win.
+pub proof fn allows_real_move(rules: Rules, from: Position, move: Move, before: Trip, after: Trip) {
+  require rules.covers(from, before),
+    before.after(move) is some(next) and identical(next, after),
+    after.status is not :splashed
+
+  claim rules.after(from, move) is some(to)
+    and rules.covers(to, after)
+    and (after.status is not :won or rules.is_win(to))
+
+  prove after.river.has_drifted_once(before.river)
+
+  if move is :bounce(chosen) {
+    prove from.carrier.next(chosen) == after.carrier
+    allows_real_landing(rules, from, chosen, before, after)
+    if rules.landed(from, after.carrier) is some(down) {
+      carries_real_logs(rules, down, before.river, after.river)
+      if after.status is :won { empty_bag(down.bag, after.letters) }
+    }
+  } else {
+    prove rules.covers_stones(from.endurance, after.river)
+    carries_real_logs(rules, from, before.river, after.river)
+  }
 }
