@@ -15,7 +15,11 @@ const glances = 32
 pub type Hint = way_home(List<Move>) | lost(back_to: Size) | unsettled(back_to: Size)
 
 pub spec fn Hint.is_true_of(self, now: Trip) -> Bool {
-  if self is :way_home(route) { not route.is_empty() and now.wins(route) }
+  match self {
+    :way_home(route) => not route.is_empty() and now.wins(route)
+    :lost(_) => not now.can_be_won()
+    :unsettled(_) => true
+  }
 }
 
 // It names a key, with a count of at most this.
@@ -56,6 +60,7 @@ pub fn find(
 // Returns a verdict with the shortest win that's known or found, and the steps that it took.
 fn assess(from: Trip, known: [List<Move>], limit: Size) -> (Verdict, Int) {
   claim if result.0 is :winnable(best) { from.wins(best) }
+  claim if result.0 is :lost { not from.can_be_won() }
   claim every route in known {
     if from.wins(route) { result.0 is :winnable(best) and best.size <= route.size }
   }

@@ -199,6 +199,7 @@ pub fn footing(start: Trip) -> Area {
 
 // Tests whether every route that wins from `other` wins from here too.
 pub fn Rules.is_as_good(self, position: Position, other: Position) -> Bool {
+  claim if position == other { result }
   claim every real: Trip {
     if result and @covers(other, real) { @covers(position, real) }
   }

@@ -2,6 +2,8 @@
 //
 // It looks for a win under lenient rules. If there's none, the trip is lost. If it finds one that
 // really ends in a splash, it tightens the rules and looks again. Few stones turn out to matter.
+part proofs/search
+
 import ./distance { Distances }
 import ./lenient { Position, Rules }
 import ./trip { Move, Trip }
@@ -14,10 +16,13 @@ pub fn settle(start: Trip, edit steps: Size) -> Verdict {
   require start.status is :underway
 
   claim if result is :winnable(route) { start.wins(route) }
+  claim if result is :lost { not start.can_be_won() }
 
   var rules = Rules(start)
   distances = Distances(start)
   loop {
+    invariant identical(rules.start, start)
+
     verdict = explore(rules, distances, edit steps) catch _ { return :unsettled }
     :winnable(route) = verdict else return verdict
     if start.is_won_by(route) { return verdict }
@@ -43,11 +48,31 @@ data Node {
 
 // Returns the verdict of these rules.
 fn explore(rules: Rules, distances: Distances, edit steps: Size) -> Verdict {
+  require rules.start.status is :underway
+
+  claim if succeeds and result is :lost { not rules.start.can_be_won() }
+
   var nodes: List<Node> = [Node { position: rules.first_position() }]
   var latest_by_fingerprint = Map<u64, Size>(), queue = Heap<(Int, Size)>()
   queue.push((0, 0), (a, b) => a < b)
   while queue.pop((a, b) => a < b) is some((_, at)) {
-    for move in trip.all_moves {
+    invariant nodes.size > 0 and nodes[0].position == rules.first_position()
+    invariant every index, node in nodes {
+      is_queued(queue.items(), index) or is_explored(rules, nodes, node.position, trip.all_moves)
+    }
+
+    for tried, move in trip.all_moves {
+      invariant nodes.size > 0 and nodes[0].position == rules.first_position()
+      invariant every index, node in nodes {
+        index == at
+          or is_queued(queue.items(), index)
+          or is_explored(rules, nodes, node.position, trip.all_moves)
+      }
+
+      invariant if at < nodes.size {
+        is_explored(rules, nodes, nodes[at].position, trip.all_moves[..tried])
+      }
+
       take_step(edit steps)
       position = rules.after(nodes[at].position, move) else continue
       if rules.is_win(position) { return :winnable(route_to(nodes, at) + [move]) }
@@ -60,7 +85,13 @@ fn explore(rules: Rules, distances: Distances, edit steps: Size) -> Verdict {
       queue.push((cost(node, distances), nodes.size), (a, b) => a < b)
       latest_by_fingerprint[fingerprint] = nodes.size
       nodes.push(node)
+      prove rules.is_as_good(nodes[nodes.size - 1].position, position)
+      prove has_as_good(rules, nodes, position)
     }
+  }
+
+  prove every moves: List<Move> { not rules.start.wins(moves) } by {
+    never_wins(rules, nodes, 0, rules.start, moves)
   }
 
   :lost
@@ -73,6 +104,8 @@ fn is_outdone(
   rival: Size?,
   edit steps: Size,
 ) -> Bool {
+  claim if succeeds and result { has_as_good(rules, nodes, position) }
+
   var next = rival
   while next is some(at) {
     take_step(edit steps)
