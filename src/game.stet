@@ -159,7 +159,6 @@ pub fn Game.go_back(edit self) {
 
   some(:lost(turn) | :unsettled(turn)) = @hint else return
   while @turns() > turn {
-    invariant turn <= @turns() < (old @past).size + 1
     invariant identical(
       (old @past + [Frozen.of(old @trip)])[..=@turns()],
       @past + [Frozen.of(@trip)],

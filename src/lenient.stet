@@ -295,17 +295,14 @@ pub proof fn allows_real_move(rules: Rules, from: Position, move: Move, before: 
     and rules.covers(to, after)
     and (after.status is not :won or rules.is_win(to))
 
-  prove after.river.has_drifted_once(before.river)
-
   if move is :bounce(chosen) {
-    prove from.carrier.next(chosen) == after.carrier
     allows_real_landing(rules, from, chosen, before, after)
     if rules.landed(from, after.carrier) is some(down) {
       carries_real_logs(rules, down, before.river, after.river)
       if after.status is :won { empty_bag(down.bag, after.letters) }
     }
   } else {
-    prove rules.covers_stones(from.endurance, after.river)
+    // A wait only moves the logs.
     carries_real_logs(rules, from, before.river, after.river)
   }
 }

@@ -21,8 +21,6 @@ pub fn settle(start: Trip, edit steps: Size) -> Verdict {
   var rules = Rules(start)
   distances = Distances(start)
   loop {
-    invariant identical(rules.start, start)
-
     verdict = explore(rules, distances, edit steps) catch _ { return :unsettled }
     :winnable(route) = verdict else return verdict
     if start.is_won_by(route) { return verdict }

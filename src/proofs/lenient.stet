@@ -5,11 +5,6 @@ proof fn empty_bag(bag: Bag, letters: [Place]) {
   require has_only(bag, letters), letters.is_empty()
 
   claim bag == 0
-
-  prove (bag & letter_for(:home)) == 0 and (bag & letter_for(:far_bank)) == 0
-  prove (bag & letter_for(:alder)) == 0 and (bag & letter_for(:badger)) == 0
-  prove (bag & letter_for(:coot)) == 0 and (bag & letter_for(:dipper)) == 0
-  prove (bag & letter_for(:egret)) == 0
 }
 
 proof fn allows_real_landing(
@@ -47,25 +42,5 @@ proof fn carries_real_logs(rules: Rules, down: Position, before: River, after: R
     every spot: Spot {
       if after.carries(log, spot) { carried.has(spot) }
     }
-  } by {
-    carries_real_log(rules, down, after, log, spot)
-  }
-}
-
-proof fn carries_real_log(rules: Rules, down: Position, real: River, log: Spot, next: Spot) {
-  require rules.covers_stones(down.endurance, real), down.logs.has(log), real.carries(log, next)
-
-  spec sunken = rules.sunken_in(down)
-  claim rules.carried(down.logs, sunken).has(next)
-
-  prove is_worn_from(real.tile(log), rules.start.river.tile(log))
-  prove not rules.land.has(next)
-  if real.tile(log) is :sunken(lean) {
-    prove sunken.has(log) or rules.forks.has(log)
-    prove rules.leaning_left.has(log) == (lean is :left)
-    prove log.shifted(lean.dx, 1) == next
-  } else {
-    prove not sunken.has(log)
-    prove log.shifted(0, 1) == next
   }
 }

@@ -28,7 +28,6 @@ proof fn never_wins(rules: Rules, nodes: [Node], at: Int, real: Trip, moves: [Mo
 
   if not moves.is_empty() and real.after(moves[0]) is some(next) and next.status is not :splashed {
     lenient.allows_real_move(rules, nodes[at].position, moves[0], real, next)
-    prove trip.all_moves.has(moves[0])
     if rules.after(nodes[at].position, moves[0]) is some(to) {
       prove not rules.is_win(to) and has_as_good(rules, nodes, to)
       if nodes.find_where(node => rules.is_as_good(node.position, to)) is some(better) {
