@@ -1,7 +1,7 @@
 # Notes
 
 ## Open questions about the spec
-None.
+- **Which gives way when more than ten earlier turns are too hard to settle: "the latest turn with a win", or the two seconds?** We keep the two seconds. U then goes to the latest win that was found in time, and H on a later turn might have named a key.
 
 ## Rules that must always hold
 1. My bounce is never more than one higher or lower than the last, and carries me exactly as many cells as it is high.
@@ -38,6 +38,7 @@ None.
 - A hint may rely on what the mist hides. It stays until the trip changes or starts afresh, and the game never volunteers one. H does nothing after a win, or on any other screen.
 - H answers within two seconds, even on a trip of a thousand turns, and keys typed meanwhile aren't lost. The same keys on the same river always give the same hints.
 - A win says how many hints were given, if any. Each answer counts as one, but H while its answer is showing doesn't. Undo gives none back, and a retry or a new river starts the count again.
+- If a win's score is too long for its line, "Press Enter for the next river." becomes "Enter goes on."
 - Calm and brisk water have three islands, and wild water has four. Rougher water has fewer and weaker stones, on average.
 - The same river number and water always give the same river.
 - One q quits before a trip's first turn and after a win, and Ctrl-C always does.

@@ -33,6 +33,16 @@ Each key picks a direction, and makes the next bounce one lower, the same or one
 | ? | Show the rules |
 | q | Quit. In the middle of a trip or after a splash, press it twice, on any screen |
 
+## Hints
+H takes no turn, and answers in one of three ways. A win says how many answers you had.
+- **"Hint: press d. You can be home in 20 turns."** The key is shown in reverse video, on the map and on its pad. There may be a shorter win.
+- **"This trip can't be won. Press U to go back to turn 5."** That's the latest turn from which the game finds a win.
+- **"No way home found. Press U to go back to turn 5."** The search reached its limit, so the trip may or may not be lost.
+
+The limit is 1,000,000 steps for a position, where a step tries one move or compares two positions. It also gives up if the wear of more than 32 stones matters at once. Finding the turn to go back to gets 12,000,000 steps in all. So if more than ten earlier turns are too hard as well, U may go back further than it has to.
+
+It was tried on rivers 0 to 999 of each water, following part of the tested route and then straying, with H at every turn. The limit was reached by 262 of 89,675 hints (0.3%), on 24 of the 3,000 trips. A hint took about 2 ms on average, and the slowest took 1.2 s. slow/survey.stet repeats this.
+
 ## What's proved
 Of the rules:
 - A bounce is lower, the same or higher as asked, by at most one, and goes exactly that far in the direction asked. While a trip lasts, any such bounce that is 1 to 4 high and stays on the map is allowed.
@@ -43,19 +53,27 @@ Of the rules:
 - In each turn, whether you bounce or wait, every log moves exactly once: one cell straight downstream, unless a sunken stone also turns it one cell aside. A log is gone only if that takes it onto land or off the map. New ones come in only at the top of a current, in two turns of every five.
 - The game plays each move once, by these rules. Undo puts the trip back as it was before the last turn.
 
+Of hints:
+- The move that a hint names begins a win of exactly the turns that it counts, from the trip as it now is. If you play it, you've won, or the next hint names a move with a smaller count.
+- A trip is called lost only if no moves at all would win it.
+- Before the first turn, a hint names a move and counts at most par. If a move wins at once, it names such a move and counts 1.
+- The turn that's offered is an earlier one, from which the trip can be won. Going back puts the trip as it was then, counts an undo for each turn, and does nothing without an offer.
+- Asking changes neither the trip nor what undo would bring back. It counts one hint, or does nothing if an answer is showing or you've won.
+
 Of what you're shown:
 - The symbol for a stone in sight has its true strength, and its true lean if a log is on it or is found to be coming. Finding those is only tested. The symbol for water or a sunken stone in sight has a log exactly if one is there, and a sunken stone's points the way that it fell. That goes for the cell beneath you too, unless you've splashed. In the mist, all that's in the water looks alike.
 - A place's signs show `✉` exactly while you have its letter, and home's show `⌂` once the bag is empty, in the mist or out of it.
 - A bounce's preview tells truly whether it would sink a stone, wear it and by how much, ride a log, splash, deliver or win. The warning color goes with exactly the previews that sink a stone, and a preview has a color exactly if it lands you on some footing.
 - From a trip's first turn until it's won, no screen quits but the one that asks "Abandon this trip?".
 
-These last proofs stop at the choice of a symbol, a preview, a color or whether to quit. Reading the keys and drawing the screen are only tested.
+These last proofs stop at the choice of a hint, a symbol, a preview, a color or whether to quit. Reading the keys and drawing the screen are only tested.
 
 ## What's checked on every call
-Before you're given a river, its round trip is played through the game's own rules, and the river is thrown away unless that wins. That check is itself only tested. So is that the search finds a river, which is tried for every river that can come up at random.
+Before you're given a river, its round trip is played through the game's own rules, and the river is thrown away unless that wins. It's only tested that the search finds a river, which is tried for every river that can come up at random.
 
 ## What's only tested
 - **The screen.** After each turn of generated trips, on the tested route and off it, every cell of the map is compared with the trip, for its strength, lean, logs, mist, lit key and warning color. Examples cover the rest: that a key's letter hides neither a strength nor a lean, which cells have a sign or a current, how far you see on a slant, the other colors, the words, the score and the animation.
 - **Other terminals.** With 16 colors, nothing is drawn in its background's color, and each kind of key has its own. With none, a key that would sink a stone still stands out.
 - **The keys.** That each asks for the right direction and height, that one q only brings up the question, and that undo, retry, the next river and the replay do what their keys say.
+- **Hints.** That a search usually settles a position, that the turn offered is the latest with a hint and H there names a key, how long an answer stays, its words and its highlight, and that a retry or a new river starts the count again. On small rivers, verdicts are also compared with trying everything. test/hints.stet and slow/hard_hint.stet time a hint after a thousand turns, and type ahead of it.
 - **The rivers.** That you start at home with a letter for every other place, the number of islands, that rougher water has fewer and weaker stones, and that a number keeps giving the same river. Generated rivers are also replayed on a separate model of the rules.
