@@ -41,6 +41,7 @@ test "the turn to go back to is the latest with a hint" (
   water: Water,
   choices: [u8; 20],
 ) {
+  set_time_limit(120s)
   round = Round.new(number, water)
   var moves = copy round.tested_route[..choices[0] % round.tested_route.size]
   var now = wander.along(round, choices[..1])

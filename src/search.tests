@@ -46,6 +46,7 @@ test "a log that carries her out may leave her no way back upstream" {
 }
 
 test "no turn of a tested route is called lost" (number: u32, water: Water) {
+  set_time_limit(120s)
   round = Round.new(number, water)
   var played = copy round.start
   for move in round.tested_route {

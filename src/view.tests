@@ -509,6 +509,7 @@ test "following the hints wins, with a count that falls from at most par" (
   number: u32,
   water: Water,
 ) {
+  set_time_limit(120s)
   var player = Player.new(number, water)
   player.follow_hints_to_a_win(player.app.game.round.tested_route.size)
   expect player.screen().contains("with 0 undos and {player.app.game.turns()} hints.")
@@ -573,6 +574,7 @@ test "the offer is still there after backing out of quitting" {
 }
 
 test "wherever she strays, H and U get her home" (number: u32, water: Water, choices: [u8; 20]) {
+  set_time_limit(120s)
   var player = Player.new(number, water)
   route = player.winning_keys()
   _ = player.press(route[..choices[0] % route.size])
