@@ -1,7 +1,7 @@
 # Notes
 
 ## Open questions about the spec
-- **Which gives way when more than ten earlier turns are too hard to settle: "the latest turn with a win", or the two seconds?** We keep the two seconds. U then goes to the latest win that was found in time, and H on a later turn might have named a key.
+- **Which gives way when a trip has too many hard turns to search them all: "the latest turn with a win", or the two seconds?** We keep the two seconds. U then goes to the latest win that was found in time, and H on a later turn might have named a key.
 
 ## Rules that must always hold
 1. My bounce is never more than one higher or lower than the last, and carries me exactly as many cells as it is high.

@@ -39,7 +39,7 @@ H takes no turn, and answers in one of three ways. A win says how many answers y
 - **"This trip can't be won. Press U to go back to turn 5."** That's the latest turn from which the game finds a win.
 - **"No way home found. Press U to go back to turn 5."** The search reached its limit, so the trip may or may not be lost.
 
-The limit is 1,000,000 steps for a position, where a step tries one move or compares two positions. It also gives up if the wear of more than 32 stones matters at once. Finding the turn to go back to gets 12,000,000 steps in all. So if more than ten earlier turns are too hard as well, U may go back further than it has to.
+The limit is 1,000,000 steps for a position, where a step tries one move or compares two positions. It also gives up if the wear of more than 32 stones matters at once. Finding the turn to go back to gets 12,000,000 steps in all. If many hard turns use those up, U may go back further than it has to.
 
 It was tried on rivers 0 to 999 of each water, following part of the tested route and then straying, with H at every turn. The limit was reached by 262 of 89,675 hints (0.3%), on 24 of the 3,000 trips. A hint took about 2 ms on average, and the slowest took 1.2 s. slow/survey.stet repeats this.
 
