@@ -1,7 +1,7 @@
 # Notes
 
 ## Open questions about the spec
-- **Which gives way when a trip has too many hard turns to search them all: "the latest turn with a win", or the two seconds?** We keep the two seconds. U then goes to the latest win that was found in time, and H on a later turn might have named a key.
+- **Should thick mist hide where a higher bounce would land?** Its circle reaches as far as her height, and a higher bounce goes one cell further, so the circle alone would break rule 5. We keep rule 5. At heights 1 to 3, she also clears the four cells that a higher bounce could land on, and they stay clear like any others.
 
 ## Rules that must always hold
 1. My bounce is never more than one higher or lower than the last, and carries me exactly as many cells as it is high.
@@ -15,6 +15,8 @@
 9. One q never abandons a trip, whatever the screen is showing.
 10. A hint never lies. If I follow the hints, I win within the turns promised, and I'm told that a trip can't be won only if no keys would win it.
 11. Asking for a hint never changes my trip.
+12. The mist changes only what I see. The same keys on the same river give the same trip, hints and score in thin mist and in thick.
+13. In either mist, a higher bounce clears all that a lower one would from the same cell.
 
 ## Other rules that a player would notice
 - The game goes by turns. Between keys she's drawn bouncing, but no stone wears and no log moves.
@@ -30,6 +32,8 @@
 - Logs slip past a standing stone, and don't shield it from a landing. A log over a sunken stone is footing.
 - A log that's passing a standing stone isn't drawn while she or a key's letter is on that stone, as the cell has no room.
 - A log that's turned into an island or a bank is gone.
+- She clears a circle whose radius is twice her height in thin mist, and her height in thick. Both are rounded alike, so the thick circle at height 4 is the thin one at height 2.
+- The mist is thin unless `--mist` says thick. The choice lasts until she quits, through undo, U, a retry, every next river and the replay.
 - Mist that has cleared stays clear, unless the turn is undone. The places that she's heading for show through it.
 - Undo has no limit, and a win says how often it was used. A retry starts that count again.
 - R and N throw a trip away without asking, since they need Shift. Neither can be undone.
@@ -37,6 +41,8 @@
 - U works only while a hint offers it, and counts as one undo for each turn that it takes back. H always names a key on the turn that it goes to.
 - A hint may rely on what the mist hides. It stays until the trip changes or starts afresh, and the game never volunteers one. H does nothing after a win, or on any other screen.
 - H answers within two seconds, even on a trip of a thousand turns, and keys typed meanwhile aren't lost. The same keys on the same river always give the same hints.
+- The two seconds come first. If a trip has too many hard turns to search them all, U goes to the latest win that was found in time, though H on a later turn might have named a key.
+- The hinted key has a bright background that no other key has, on the map, on its pad and in the rules. It keeps its underline if it sinks a stone, and stands out with 16 colors and with none.
 - A win says how many hints were given, if any. Each answer counts as one, but H while its answer is showing doesn't. Undo gives none back, and a retry or a new river starts the count again.
 - If a win's score is too long for its line, "Press Enter for the next river." becomes "Enter goes on."
 - Calm and brisk water have three islands, and wild water has four. Rougher water has fewer and weaker stones, on average.
