@@ -1,5 +1,6 @@
 // The player's game, and what the screen is doing with it.
 import ./game { Game }
+import ./trip { Mist }
 
 pub type Mode =
   | playing
@@ -8,7 +9,7 @@ pub type Mode =
   // The tested route is shown in a game of its own, which leaves the player's as it was.
   | watching(Game)
 
-pub data App { game: Game, mode: Mode = :playing }
+pub data App { game: Game, mist: Mist, mode: Mode = :playing }
 
 // Returns true if the program should end. q is next to the bounce keys, so it has to be pressed
 // twice to abandon a trip, whatever the screen is showing.

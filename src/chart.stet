@@ -3,17 +3,17 @@ import extra/tui { Frame, Run }
 import ./grid { Spot }
 import ./palette
 import ./river { Place, River, Stone }
-import ./trip { Trip }
+import ./trip { Mist, Trip }
 
 // A cell is three characters wide, which makes it nearly square.
 const cell_width = 3
 
 pub const width = grid.columns * cell_width
 
-pub fn draw_river(edit frame: Frame, trip: Trip) {
+pub fn draw_river(edit frame: Frame, trip: Trip, mist: Mist) {
   channels = trip.river.channels()
   for spot in grid.all_spots() {
-    put(edit frame, spot, cell_at(trip, spot, channels.has(spot)))
+    put(edit frame, spot, cell_at(trip, mist, spot, channels.has(spot)))
   }
 }
 
@@ -71,13 +71,13 @@ spec fn is_true_of(symbol: Str, water: River, spot: Spot) -> Bool {
   }
 }
 
-fn cell_at(trip: Trip, spot: Spot, is_in_current: Bool) -> Run {
+fn cell_at(trip: Trip, mist: Mist, spot: Spot, is_in_current: Bool) -> Run {
   spec tile = trip.river.tile(spot)
 
-  claim if trip.has_seen(spot) { is_true_of(result.text, trip.river, spot) }
+  claim if trip.has_seen(spot, mist) { is_true_of(result.text, trip.river, spot) }
 
   // The mist gives away nothing that's in the water.
-  claim if not trip.has_seen(spot) and tile is not :land(_) {
+  claim if not trip.has_seen(spot, mist) and tile is not :land(_) {
     result.text == "░░░" and result.style == palette.mist
   }
 
@@ -89,7 +89,11 @@ fn cell_at(trip: Trip, spot: Spot, is_in_current: Bool) -> Run {
     }
   }
 
-  if trip.has_seen(spot) { clear_cell(trip, spot, is_in_current) } else { misty_cell(trip, spot) }
+  if trip.has_seen(spot, mist) {
+    clear_cell(trip, spot, is_in_current)
+  } else {
+    misty_cell(trip, spot)
+  }
 }
 
 // She knows where her letters go and where home is, however thick the mist.

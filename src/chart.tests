@@ -8,7 +8,7 @@ const leap = trip.Move.bounce(Bounce { direction: :right, effort: :higher })
 
 fn drawn(shown: Trip) -> List<Text> {
   var frame = Frame.new((width, grid.rows))
-  draw_river(edit frame, shown)
+  draw_river(edit frame, shown, :thin)
   draw_carrier(edit frame, shown)
   frame.text().lines().map(line => copy line)
 }
@@ -48,7 +48,7 @@ test "land can be told from water without color" {
 
 fn charted(shown: Trip) -> Frame {
   var frame = Frame.new((width, grid.rows))
-  draw_river(edit frame, shown)
+  draw_river(edit frame, shown, :thin)
   frame
 }
 
@@ -202,7 +202,7 @@ test "a stone shows its lean exactly if a log will pass it" (bends: List<(grid.R
   shown = Trip.new(water, Spot { x: 13, y: each(2, 7, 13) }, [:alder])
   map = Glyphs(charted(shown))
   for spot in grid.all_spots() {
-    if shown.has_seen(spot) and water.tile(spot) is :stone(_) {
+    if shown.has_seen(spot, :thin) and water.tile(spot) is :stone(_) {
       expect map.text(spot).ends_with(">") == passed.has(spot)
     }
   }

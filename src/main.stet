@@ -44,7 +44,7 @@ fn run_on_screen(edit app: App) -> ui.Ending {
 fn main() -> u8 {
   options = cli.read<Options>("pogo") catch e { return cli.report(e) }
   number = options.river else u32(Random.below(random_rivers))
-  var app = App { game: Game.new(Round.new(number, options.water)) }
+  var app = App { game: Game.new(Round.new(number, options.water)), mist: :thin }
   ending = run_on_screen(edit app) catch e {
     return io.report(1, "pogo: can't use the terminal: {e}")
   }

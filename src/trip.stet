@@ -34,7 +34,11 @@ pub fn standing_at(spot: Spot) -> Landing { Landing { spot, height: 1 } }
 
 pub fn Trip.new(take river: River, start: Spot, take letters: List<Place>) -> Trip {
   // All the rest of the river starts in the mist.
-  claim every spot: Spot { result.has_seen(spot) == is_in_sight(result.carrier, spot) }
+  claim every mist: Mist {
+    every spot: Spot {
+      result.has_seen(spot, mist) == is_in_sight(result.carrier, spot, mist)
+    }
+  }
 
   Trip { river, carrier: standing_at(start), letters }
 }
@@ -49,40 +53,49 @@ pub fn Trip.is_stranded(self) -> Bool {
   not landings.any(landing => @river.has_footing(landing.spot))
 }
 
-// How many cells she sees through the mist from the top of a bounce.
-pub table sight(height: Height) -> Int {
-  1 => 2
-  2 => 4
-  3 => 6
-  4 => 8
+// A trip doesn't know which mist it's shown in, so that can't change a turn, a hint or a score.
+pub table Mist | cells_per_height: Int {
+  thin         | 2
+  thick        | 1
 }
 
-fn is_in_sight(from: Landing, spot: Spot) -> Bool {
+// The radius of the circle that she clears from the top of a bounce.
+pub fn sight(height: Height, mist: Mist) -> Int { height * mist.cells_per_height }
+
+fn is_in_sight(from: Landing, spot: Spot, mist: Mist) -> Bool {
   claim if spot.x == from.spot.x or spot.y == from.spot.y {
-    result == ((spot.x - from.spot.x).abs() + (spot.y - from.spot.y).abs() <= 2 * from.height)
+    result
+      == ((spot.x - from.spot.x).abs() + (spot.y - from.spot.y).abs() <= match mist {
+        :thin => 2 * from.height
+        :thick => if from.height == 4 { 4 } else { from.height + 1 }
+      })
   }
 
   (dx, dy) = (spot.x - from.spot.x, spot.y - from.spot.y)
-  radius = sight(from.height)
+  radius = sight(from.height, mist)
 
   // The extra half cell rounds off the single cells that would stick out of an exact circle.
-  dx * dx + dy * dy <= radius * (radius + 1)
+  is_in_circle = dx * dx + dy * dy <= radius * (radius + 1)
+
+  // She never bounces blind, though a higher bounce lands just outside the circle in thick mist.
+  longest_bounce = min(from.height + 1, bounce.max_height)
+  is_in_circle or ((dx == 0 or dy == 0) and from.spot.steps_to(spot) <= longest_bounce)
 }
 
 // Tests whether the mist has cleared from this spot.
-pub fn Trip.has_seen(self, spot: Spot) -> Bool {
-  is_in_sight(@carrier, spot) or @lookouts.any(lookout => is_in_sight(lookout, spot))
+pub fn Trip.has_seen(self, spot: Spot, mist: Mist) -> Bool {
+  is_in_sight(@carrier, spot, mist) or @lookouts.any(lookout => is_in_sight(lookout, spot, mist))
 }
 
-pub proof fn never_bounces_blind(trip: Trip, chosen: Bounce) {
-  claim if trip.carrier.next(chosen) is some(landing) { trip.has_seen(landing.spot) }
+pub proof fn never_bounces_blind(trip: Trip, chosen: Bounce, mist: Mist) {
+  claim if trip.carrier.next(chosen) is some(landing) { trip.has_seen(landing.spot, mist) }
 }
 
-pub proof fn higher_bounces_see_farther(low: Landing, high: Landing, spot: Spot) {
+pub proof fn higher_bounces_see_farther(low: Landing, high: Landing, spot: Spot, mist: Mist) {
   require low.spot == high.spot and low.height < high.height
 
-  claim sight(low.height) < sight(high.height)
-  claim if is_in_sight(low, spot) { is_in_sight(high, spot) }
+  claim sight(low.height, mist) < sight(high.height, mist)
+  claim if is_in_sight(low, spot, mist) { is_in_sight(high, spot, mist) }
 }
 
 // Plays one turn, or fails with a Refusal. Nothing else changes a trip.
@@ -140,8 +153,11 @@ pub fn Trip.play(edit self, move: Move) {
   }
 
   // The mist never comes back, and it clears only where she can see from her new landing.
-  claim every spot: Spot {
-    @has_seen(spot) == ((old self).has_seen(spot) or is_in_sight(@carrier, spot))
+  claim every mist: Mist {
+    every spot: Spot {
+      @has_seen(spot, mist)
+        == ((old self).has_seen(spot, mist) or is_in_sight(@carrier, spot, mist))
+    }
   }
 
   if @status is not :underway { fail Refusal.trip_is_over }

@@ -75,11 +75,12 @@ test "a route doesn't win if it's short, wet, long or has a refused move" {
 
 test "a higher bounce sees farther, and what was seen stays clear" {
   var trip = trip_on("H.9..9")
-  expect trip.has_seen(Spot { x: 2, y: 0 }) and not trip.has_seen(Spot { x: 3, y: 0 })
+  expect trip.has_seen(Spot { x: 2, y: 0 }, :thin) and not trip.has_seen(Spot { x: 3, y: 0 }, :thin)
   trip.play(out(:higher))
-  expect trip.has_seen(Spot { x: 6, y: 0 }) and not trip.has_seen(Spot { x: 7, y: 0 })
+  expect trip.has_seen(Spot { x: 6, y: 0 }, :thin) and not trip.has_seen(Spot { x: 7, y: 0 }, :thin)
   for move in [out(:higher), back(:same), back(:lower)] { trip.play(move) }
-  expect trip.has_seen(Spot { x: 11, y: 0 }) and not trip.has_seen(Spot { x: 12, y: 0 })
+  expect trip.has_seen(Spot { x: 11, y: 0 }, :thin)
+    and not trip.has_seen(Spot { x: 12, y: 0 }, :thin)
 }
 
 test "she sees twice her height in each direction" {
@@ -88,7 +89,22 @@ test "she sees twice her height in each direction" {
   from = Landing { spot: Spot { x: 12, y: if direction is :up { 15 } else { 0 } }, height }
   for distance in 0..12 {
     spot = Spot { x: 12 + direction.dx * distance, y: from.spot.y + direction.dy * distance }
-    expect is_in_sight(from, spot) == (distance <= 2 * height)
+    expect is_in_sight(from, spot, :thin) == (distance <= 2 * height)
+  }
+}
+
+test "in thick mist she sees a circle of her height, and where a higher bounce would land" {
+  (height, quarter) = each(
+    (1, ["###", "##", "#", "", ""]),
+    (2, ["####", "###", "##", "#", ""]),
+    (3, ["#####", "####", "###", "##", "#"]),
+    (4, ["#####", "#####", "#####", "####", "###"]),
+  )
+
+  from = Landing { spot: Spot { x: 12, y: 8 }, height }
+  for spot in grid.all_spots() {
+    (across, down) = ((spot.x - 12).abs(), (spot.y - 8).abs())
+    expect is_in_sight(from, spot, :thick) == (quarter.get(down) is some(row) and across < row.size)
   }
 }
 

@@ -11,6 +11,7 @@ import ./hint { Hint }
 import ./keypad
 import ./palette
 import ./portrait
+import ./trip { Mist }
 
 const time_per_cell = 50ms
 const time_per_demo_turn = 700ms
@@ -50,7 +51,7 @@ fn cramped_screen(edit app: App) {
 }
 
 fn play_screen(edit app: App) {
-  board(edit app.game, advice(app.game))
+  board(edit app.game, app.mist, advice(app.game))
   ui.label(
     "space wait  u undo  H hint  R retry  N next river  V route  ? help  q quit",
     style: palette.muted,
@@ -69,14 +70,14 @@ fn help_screen(edit app: App) {
 }
 
 fn quit_screen(edit app: App) {
-  board(edit app.game, quit_question)
+  board(edit app.game, app.mist, quit_question)
   way_back(edit app)
 }
 
 fn watch_screen(edit app: App) {
   if edit app.mode is :watching(demo) {
     if ui.every("demo", time_per_demo_turn) { demo.follow_tested_route() }
-    board(edit demo, "You're watching the round trip that this river was built around.")
+    board(edit demo, app.mist, "You're watching the round trip that this river was built around.")
   }
 
   way_back(edit app)
@@ -87,9 +88,9 @@ fn way_back(edit app: App) {
   if ui.is_pressed(:enter) or ui.is_pressed(:escape) { app.mode = :playing }
 }
 
-fn board(edit game: Game, advice_line: Str) {
+fn board(edit game: Game, mist: Mist, advice_line: Str) {
   status_line(game)
-  river_map(edit game)
+  river_map(edit game, mist)
   ui.label(news(game), style: palette.strong)
   ui.label(advice_line)
   ui.row(height: :fixed(pad_rows), () => {
@@ -98,15 +99,15 @@ fn board(edit game: Game, advice_line: Str) {
   })
 }
 
-fn river_map(edit game: Game) {
+fn river_map(edit game: Game, mist: Mist) {
   if game.flight() is not none and ui.every("flight", time_per_cell) { game.fly_on() }
 
   ui.canvas(height: :fixed(grid.rows), (edit frame) => {
     if game.flight() is some((before, over)) {
-      chart.draw_river(edit frame, before)
+      chart.draw_river(edit frame, before, mist)
       chart.draw_flying_carrier(edit frame, over)
     } else {
-      chart.draw_river(edit frame, game.trip)
+      chart.draw_river(edit frame, game.trip, mist)
       keypad.tag_chart(edit frame, game.trip, game.hinted_move())
       chart.draw_carrier(edit frame, game.trip)
     }

@@ -1,15 +1,14 @@
 import ./glyphs { Glyphs }
 import ./grid { Spot }
 import ./round { Round, Water }
-import ./trip
 import ./wander
 
 // The game on a screen with no terminal.
 type Player { app: App, session: ui.Session }
 
-fn Player.new(number: u32 = 1, water: Water = :calm) -> Player {
+fn Player.new(number: u32 = 1, water: Water = :calm, mist: Mist = :thin) -> Player {
   Player {
-    app: App { game: Game.new(Round.new(number, water)) },
+    app: App { game: Game.new(Round.new(number, water)), mist },
     session: ui.Session.new((80, 24)),
   }
 }
@@ -327,7 +326,7 @@ fn Player.expect_true_map(edit self) {
     (tile, has_log) = (now.river.tile(spot), now.river.logs.has(spot))
     text = map.text(spot)
     expect text.contains("@") == (spot == now.carrier.spot)
-    if not now.has_seen(spot) {
+    if not now.has_seen(spot, @app.mist) {
       expect text == "░░░" or (tile is :land(_) and text is " ✉ " | " ⌂ ")
     } else {
       digits = text.chars.filter_map(symbol => symbol.to_digit(10)).map(digit => Int(digit))
@@ -360,7 +359,7 @@ fn Player.expect_true_map(edit self) {
 }
 
 test "the map and the status line are true after every turn of a trip" (number: u32, water: Water) {
-  var player = Player.new(number, water)
+  var player = Player.new(number, water, each(Mist.all))
   player.expect_true_map()
   keys = player.winning_keys().char_list()
   for index, key in keys {
@@ -374,7 +373,7 @@ test "the map and the status line are true after every turn of a trip" (number: 
 }
 
 test "the map is true wherever she wanders" (number: u32, water: Water, choices: [u8; 20]) {
-  var player = Player.new(number, water)
+  var player = Player.new(number, water, each(Mist.all))
 
   // From the start, she would seldom leave the bank.
   route = player.winning_keys()
@@ -647,4 +646,94 @@ test "a position that's too hard to settle offers one that isn't" {
     == "No way home found. Press U to go back to turn 29."
   expect player.press("U").contains("Turn 29,")
   player.follow_hints_to_a_win(Int.max_value())
+}
+
+// Returns the map once the last of these keys has landed.
+fn Player.map_after(edit self, keys: Str) -> List<List<tui.Run>> {
+  _ = @press(keys)
+  _ = @watch(150ms)
+  @frame().runs()[1..=grid.rows]
+}
+
+fn Player.cell(edit self, x: grid.Column, y: grid.Row) -> Text { @map().text(Spot { x, y }) }
+
+const misty = "░░░"
+
+test "thick mist clears only as far as her height" {
+  var player = Player.new(mist: :thick)
+  _ = player.map_after("lll")
+  expect player.cell(10, 8).contains("@") and player.screen().contains("Height 4")
+  expect player.cell(12, 11).contains("2")
+  for (x, y) in [(14, 8), (13, 11)] { expect player.cell(x, y) is "   " | " ~ " | " ¦ " }
+  for (x, y) in [(15, 8), (10, 3), (14, 11)] { expect player.cell(x, y) == misty }
+}
+
+test "thick mist hides nothing that a higher bounce could land on, and that stays clear" {
+  var player = Player.new(mist: :thick)
+  expect player.cell(3, 8) == "l4 " and player.cell(3, 7) == misty and player.cell(4, 8) == misty
+  _ = player.map_after("k")
+  expect player.cell(3, 8) == " 4 "
+}
+
+test "thick mist stays clear until the turn is undone, and is as thick after a retry" {
+  var player = Player.new(mist: :thick)
+  scouted = player.map_after("lll")
+  _ = player.map_after("dhhl")
+  expect player.cell(12, 11).contains("2")
+  expect player.cell(14, 11).contains("4") and player.cell(17, 10).contains("4")
+  expect player.cell(11, 14) == misty and player.cell(11, 1) == " ✉ "
+  for keys in ["uuuu", "Rlll", "wHU", "?\r", "V\r", "q"] {
+    expect player.map_after(keys) == scouted
+  }
+}
+
+test "the mist is as thick while she's in the air" {
+  var player = Player.new(mist: :thick)
+  _ = player.press("llld")
+  expect player.cell(11, 8) == " @ " and player.cell(15, 8) == misty
+}
+
+test "the replay has the player's mist" {
+  var player = Player.new(mist: :thick), watcher = Player.new(mist: :thick)
+  _ = watcher.press("V")
+  expect watcher.watch(time_per_demo_turn * 3).contains("Turn 3,")
+  expect watcher.map_after("") == player.map_after("lll")
+}
+
+test "the next river has the same mist" {
+  var player = Player.new(mist: :thick)
+  expect player.advice_after("llldhhlafjfwidakkgadjj")
+    == "4 under par, with 0 undos. Press Enter for the next river."
+  screen = player.press(each("\r", "N"))
+  expect screen.contains("brisk river 2") and screen.contains("par 39")
+  _ = player.map_after("lkdlhhi")
+  expect player.cell(14, 7).contains("@") and player.screen().contains("Height 4")
+  expect player.cell(18, 7) != misty and player.cell(19, 7) == misty and player.cell(14, 2) == misty
+}
+
+test "a hint is the same in thick mist, and clears none of it" {
+  mist = each(Mist.all)
+  var player = Player.new(3, :wild, mist)
+  _ = player.map_after("khhll")
+  expect player.advice_after("H") == "Hint: press d. You can be home in 22 turns."
+  expect (player.cell(18, 10) == misty) == (mist is :thick)
+}
+
+test "the same keys give the same game in either mist, and only the map differs" (
+  number: u32,
+  water: Water,
+  choices: [u8; 20],
+) {
+  set_time_limit(120s)
+  var thin = Player.new(number, water, :thin), thick = Player.new(number, water, :thick)
+  route = thin.winning_keys()
+  keys = "wasdtfghijkl uuuHHHUUURNV?\r\r".char_list()
+  opening: List<Text> = [route[..choices[0] % (route.size + 1)]]
+  for typed in opening + choices[1..].map(choice => "{keys[choice % keys.size]}") {
+    _ = (thin.map_after(typed), thick.map_after(typed))
+    expect thick.app == App { ..thin.app, mist: :thick }
+    (thin_lines, thick_lines) = (thin.frame().runs(), thick.frame().runs())
+    expect thin_lines[0] == thick_lines[0]
+    expect thin_lines[grid.rows + 1..] == thick_lines[grid.rows + 1..]
+  }
 }
