@@ -5,6 +5,7 @@ A terminal puzzle. You're a mail carrier on a pogo stick, and you can't stop bou
     stet build
     tmp/main                            # a random river
     tmp/main --river 42 --water wild    # the water is calm, brisk or wild
+    tmp/main --mist thick               # the mist is thin, or thick for a harder game
 
 It needs a UTF-8 terminal of at least 78 by 24.
 
@@ -17,7 +18,7 @@ Each key picks a direction, and makes the next bounce one lower, the same or one
 
 - A bounce is 1 to 4 high, and carries you exactly that many cells.
 - A digit is a stone's strength, and a landing takes your height off it. If your height is more than the digit, the stone sinks as you spring off.
-- Higher bounces clear more of the mist.
+- Higher bounces clear more of the mist. You see twice your height in thin mist, which is the default, and only your height in thick. In either, you see wherever your next bounce could land.
 - A log (`║║║`) takes any bounce. Logs drift one cell down their current after you land.
 - A sunken stone (`↙` or `↘`) turns the current and its logs. A stone that logs will pass shows which way it will topple, as in `3>`.
 

@@ -9,6 +9,7 @@ import extra/term_ui as ui
 import ./app { App }
 import ./game { Game }
 import ./round { Round, Water }
+import ./trip { Mist }
 import ./view
 
 // Nothing in the program has a way to quit of its own.
@@ -18,9 +19,10 @@ claim before ui.quit() { App.ask_to_quit returned true }
 data Options {
   river: u32?,           // play this river, and not a random one
   water: Water = :calm,  // how scarce and weak the stones are
+  mist: Mist = :thin,    // how hard it is to see ahead
 }
 
-Options is cli.Cli { water as "--water" }
+Options is cli.Cli { water as "--water", mist as "--mist" }
 
 // A random river has a number that's short enough to remember.
 const random_rivers = 10_000
@@ -44,7 +46,7 @@ fn run_on_screen(edit app: App) -> ui.Ending {
 fn main() -> u8 {
   options = cli.read<Options>("pogo") catch e { return cli.report(e) }
   number = options.river else u32(Random.below(random_rivers))
-  var app = App { game: Game.new(Round.new(number, options.water)), mist: :thin }
+  var app = App { game: Game.new(Round.new(number, options.water)), mist: options.mist }
   ending = run_on_screen(edit app) catch e {
     return io.report(1, "pogo: can't use the terminal: {e}")
   }

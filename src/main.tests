@@ -60,9 +60,23 @@ test "a river or a water that doesn't exist is refused" {
   expect main() == 2
 }
 
+test "a mist that doesn't exist is refused" {
+  run_as_written()
+  Env.arguments = ["--mist", "soup"]
+  expect main() == 2 and Log.lines == ["pogo: --mist has to be one of thin, thick (see --help)"]
+}
+
+test "--help has the mist" {
+  expect cli.parse<Options>("pogo", ["--help"]) fails cli.Error { reason: :help, .. }
+  _ = cli.parse<Options>("pogo", ["--help"]) catch e {
+    expect e.help.any(line => "{line}".contains("--mist") and "{line}".contains("thin, thick"))
+  }
+}
+
 // Returns the map that the terminal shows after these keys on calm river 1.
-fn map_on_terminal(keys: Str) -> Glyphs {
+fn map_on_terminal(keys: Str, options: List<Text> = []) -> Glyphs {
   Env.arguments = ["--river", "1"]
+  Env.arguments.extend(options)
   Stdin.after(1s, keys)
   Stdin.after(2s, "qq")
   expect main() == 0
@@ -72,6 +86,18 @@ fn map_on_terminal(keys: Str) -> Glyphs {
   var pane = tui.Pane.new(80, 24, 0)
   _ = pane.push(drawn)
   Glyphs(pane.frame(0), left: 1, top: 1)
+}
+
+test "the mist is thin unless the option says otherwise" {
+  run_as_written()
+  map = map_on_terminal("lll", if each(true, false) { ["--mist", "thin"] } else { [] })
+  expect map.text(Spot { x: 18, y: 8 }) != "░░░" and map.text(Spot { x: 19, y: 8 }) == "░░░"
+}
+
+test "an option makes the mist thick" {
+  run_as_written()
+  map = map_on_terminal("lll", ["--mist", "thick"])
+  expect map.text(Spot { x: 14, y: 8 }) != "░░░" and map.text(Spot { x: 15, y: 8 }) == "░░░"
 }
 
 test "with 16 colors, the sign for home can be seen" {
