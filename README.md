@@ -36,7 +36,7 @@ Each key picks a direction, and makes the next bounce one lower, the same or one
 
 ## Hints
 H takes no turn, and answers in one of three ways. A win says how many answers you had.
-- **"Hint: press d. You can be home in 20 turns."** The key is shown in reverse video, on the map and on its pad. There may be a shorter win.
+- **"Hint: press d. You can be home in 20 turns."** The key is bright pink on the map and on its pad, or in reverse video if there's no color. There may be a shorter win.
 - **"This trip can't be won. Press U to go back to turn 5."** That's the latest turn from which the game finds a win.
 - **"No way home found. Press U to go back to turn 5."** The search reached its limit, so the trip may or may not be lost.
 

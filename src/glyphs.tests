@@ -34,3 +34,8 @@ pub fn as_shown(style: Style, support: ColorSupport) -> Style {
   _ = pane.push(tui.format_runs([Run { text: "x", style }], support))
   pane.frame(0).runs()[0][0].style
 }
+
+// Returns the color that's seen behind the text, which reverse video swaps with the text's own.
+pub fn backdrop(style: Style) -> tui.Color {
+  if style.reverse { style.color } else { style.background }
+}

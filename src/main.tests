@@ -3,7 +3,7 @@ import sockets { FakeSignals }
 import system { FakeEnv, FakeLog, FakeStdin, FakeStdout }
 import unix { FakeTerminal }
 import extra/tui
-import ./glyphs { Glyphs }
+import ./glyphs { Glyphs, backdrop }
 import ./grid { Spot }
 
 with Env = FakeEnv.new(),
@@ -73,7 +73,8 @@ test "--help has the mist" {
   }
 }
 
-// Returns the map that the terminal shows after these keys on calm river 1.
+// Returns the map that the terminal shows after these keys, on calm river 1 unless the options
+// name another.
 fn map_on_terminal(keys: Str, options: List<Text> = []) -> Glyphs {
   Env.arguments = ["--river", "1"]
   Env.arguments.extend(options)
@@ -122,6 +123,30 @@ test "with no color, a key that sinks a stone doesn't look like a safe one" {
   map = map_on_terminal("lll")
   (sinking, safe) = (map.cell(Spot { x: 6, y: 8 })[0], map.cell(Spot { x: 10, y: 12 })[0])
   expect sinking.symbol == 'f' and safe.symbol == 'g' and sinking.style != safe.style
+}
+
+const thick_wild_river: List<Text> = ["--river", "3", "--water", "wild", "--mist", "thick"]
+
+test "in color, a hinted key's background isn't black, or that of another key or of its stone" {
+  run_as_written()
+  Env.vars["TERM"] = each("xterm", "xterm-256color")
+  map = map_on_terminal("khhllH", thick_wild_river)
+  drawn = grid.all_spots().flat_map(spot => copy map.cell(spot))
+  stone = map.cell(Spot { x: 15, y: 10 })
+  behind = backdrop(stone[0].style)
+  expect stone[0].symbol == 'd' and stone[0].style.underline and behind != backdrop(stone[1].style)
+  for letter in "sh".chars {
+    other = drawn.first_where(glyph => glyph.symbol == letter) else panic("{letter} isn't lit")
+    expect behind != backdrop(other.style) and behind != other.style.color
+  }
+}
+
+test "with no color, a hinted key alone is in reverse video, and it keeps its underline" {
+  run_as_written()
+  Env.vars["NO_COLOR"] = "1"
+  map = map_on_terminal("khhllH", thick_wild_river)
+  reversed = grid.all_spots().flat_map(spot => map.cell(spot).filter(glyph => glyph.style.reverse))
+  expect reversed is [hinted] and hinted.symbol == 'd' and hinted.style.underline
 }
 
 test "every river that can come up at random gets built" {

@@ -24,8 +24,11 @@ pub const safe_key = ink(16, 120, bold: true)
 pub const sinking_key = Style { ..ink(16, 209, bold: true), underline: true }
 pub const goal_key = ink(16, 226, bold: true)
 
-// This shows without color too, and leaves a key its warning.
-pub fn hinted(style: Style) -> Style { Style { ..style, reverse: true } }
+// Black on bright pink, and a key keeps its underline. The colors are given the other way round and
+// then reversed, since reverse video also shows on a terminal that has no color.
+pub fn hinted(style: Style) -> Style {
+  Style { ..style, color: :numbered(213), background: :numbered(16), reverse: true }
+}
 
 pub const plain = Style {}
 pub const strong = Style { bold: true }

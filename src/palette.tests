@@ -1,5 +1,5 @@
 import colors { ColorSupport }
-import ./glyphs { as_shown }
+import ./glyphs { as_shown, backdrop }
 
 test "each kind of key, and each kind of cell, has its own color on any color terminal" {
   support: ColorSupport = each(:ansi16, :ansi256, :true_color)
@@ -23,4 +23,18 @@ test "a hinted key is like no other, and still warns, with color or without" {
   other = each(safe_key, sinking_key, goal_key, stone, log, grass, carrier)
   expect as_shown(hinted(key), support) != as_shown(other, support)
   expect as_shown(hinted(key), support).underline == (key == sinking_key)
+}
+
+test "a hinted key has a bright background that nothing else has, on any color terminal" {
+  (support, pink) = each(
+    (ColorSupport.ansi16, u8(13)),
+    (ColorSupport.ansi256, u8(213)),
+    (ColorSupport.true_color, u8(213)),
+  )
+
+  behind = backdrop(as_shown(hinted(each(safe_key, sinking_key, goal_key)), support))
+  expect behind == :numbered(pink)
+  keys = [safe_key, sinking_key, goal_key]
+  cells = [mist, water, current, log, stone, grass, address, carrier]
+  for other in keys[..] + cells[..] { expect behind != backdrop(as_shown(other, support)) }
 }

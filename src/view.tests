@@ -226,10 +226,11 @@ test "? shows the whole of the rules, and takes no moves meanwhile" {
   expect player.screen() == first
 }
 
-test "the rules show a safe key and a sinking one in the map's colors" {
+test "the rules show a safe key, a sinking one and a hinted one in the map's colors" {
   (meaning, style) = each(
     ("the key that lands there", palette.safe_key),
     ("the stone will sink", palette.sinking_key),
+    ("a hint, from H", palette.hinted(palette.safe_key)),
   )
   var player = Player.new()
   row = player.press("?").lines().find_where(line => line.contains(meaning))
@@ -351,8 +352,11 @@ fn Player.expect_true_map(edit self) {
     expect lit?.symbol == if can_land { key_that_reaches(now.carrier, spot) } else { none }
     if lit is some(key) {
       will_sink = tile is :stone(stone) and spot.steps_to(now.carrier.spot) > stone.strength
-      expect (tui.Style { ..key.style, reverse: false } == palette.sinking_key) == will_sink
-      expect @app.game.hint is not none or not key.style.reverse
+      is_hinted =
+        @app.game.hinted_move() is some(:bounce(chosen)) and keypad.key_for(chosen) == key.symbol
+      warning = if is_hinted { palette.hinted(palette.sinking_key) } else { palette.sinking_key }
+      expect (key.style == warning) == will_sink and key.style.underline == will_sink
+      expect key.style.reverse == is_hinted
       expect map.cell(spot)[if text.starts_with("<") { 2 } else { 0 }] == key
     }
   }
@@ -615,12 +619,12 @@ test "a score in the thousands still fits" {
 }
 
 test "a hinted key keeps its warning, on the map and on its pad" {
-  var player = Player.new(3, :wild)
+  var player = Player.new(3, :wild, each(Mist.all))
   _ = player.press("khhll")
   _ = player.watch(150ms)
   expect player.letters_that_stand_out().is_empty()
   _ = player.press("H")
-  warning = tui.Run { text: "d", style: tui.Style { ..palette.sinking_key, reverse: true } }
+  warning = tui.Run { text: "d", style: palette.hinted(palette.sinking_key) }
   expect player.frame().runs().count(line => line.has(warning)) == 2
 }
 
