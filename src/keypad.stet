@@ -40,6 +40,13 @@ fn marked(style: Style, chosen: Bounce, hinted: Move?) -> Style {
   if hinted == Move.bounce(chosen) { palette.hinted(style) } else { style }
 }
 
+// A hint takes a key's color, so only the underline is left to warn that it sinks a stone.
+pub proof fn only_sinking_keys_are_underlined(forecast: Outcome, chosen: Bounce, hinted: Move?) {
+  claim if tag_style(forecast) is some(style) {
+    marked(style, chosen, hinted).underline == (forecast is :sinks_stone(_))
+  }
+}
+
 // Marks each piece of footing that's in reach with the key that lands on it.
 pub fn tag_chart(edit frame: Frame, trip: Trip, hinted: Move? = none) {
   for chosen in bounce.all_bounces() {

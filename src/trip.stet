@@ -71,6 +71,14 @@ fn is_in_sight(from: Landing, spot: Spot, mist: Mist) -> Bool {
       })
   }
 
+  // She sees what's within half a cell of her circle, and where she could land, and nothing else.
+  spec across = spot.x - from.spot.x
+  spec down = spot.y - from.spot.y
+  spec diameter = if mist is :thin { 4 * from.height + 1 } else { 2 * from.height + 1 }
+  claim result
+    == (4 * (across * across + down * down) < diameter * diameter
+      or (mist is :thick and any height in 1..=4 { is_one_bounce(from, Landing { spot, height }) }))
+
   (dx, dy) = (spot.x - from.spot.x, spot.y - from.spot.y)
   radius = sight(from.height, mist)
 

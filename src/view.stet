@@ -22,6 +22,9 @@ const quit_question = "Abandon this trip? Press q again to quit."
 const screen_rows = grid.rows + pad_rows + 4
 
 pub fn show(edit app: App) {
+  // No key changes the choice of mist.
+  claim app.mist == old app.mist
+
   ui.with_size((columns, rows) => {
     if columns < chart.width or rows < screen_rows {
       cramped_screen(edit app)
