@@ -4,10 +4,10 @@ import tasks
 import extra/tui
 import ./run { wait_for }
 
-fn time_hint(river: Int, water: Str, keys: Str, answer: Str, back_to: Int) -> Duration {
+fn time_hint(river: Int, water: Str, mist: Str, keys: Str, answer: Str, back_to: Int) -> Duration {
   program = Env.get("PROGRAM") else panic("PROGRAM isn't set")
   :started(child) = exec.start(
-    "{program} --river {river} --water {exec.any_argument(water)}",
+    "{program} --river {river} --water {exec.any_argument(water)} --mist {exec.any_argument(mist)}",
     run.on_terminal(),
   ) else panic("it didn't start")
   terminal = Exec.stream(child, :input) else panic("it has no terminal")
@@ -36,12 +36,14 @@ fn time_hint(river: Int, water: Str, keys: Str, answer: Str, back_to: Int) -> Du
 // Every search of the last thousand turns reaches its limit.
 pub fn time_hard_hint() -> Duration {
   keys = "llithhswgkjfdlsfawgllldfjaajjtskwwtki" + " ".repeat(1000)
-  time_hint(733, "brisk", keys, "No way home found.", 26)
+  time_hint(733, "brisk", "thin", keys, "No way home found.", 26)
 }
 
 fn main() {
-  took = time_hint(3, "wild", "khhllsaw" + "hf".repeat(500), "This trip can't be won.", 5)
-  if took > 2s { panic("the hint took {took}") }
+  for mist in ["thin", "thick"] {
+    took = time_hint(3, "wild", mist, "khhllsaw" + "hf".repeat(500), "This trip can't be won.", 5)
+    if took > 2s { panic("the hint took {took} in {mist} mist") }
+  }
 
   // Scripts get a development build, which is five times slower, so slow/hard_hint.stet holds this
   // one to its two seconds.
