@@ -49,7 +49,7 @@ Of the rules:
 - A bounce is lower, the same or higher as asked, by at most one, and goes exactly that far in the direction asked. While a trip lasts, any such bounce that is 1 to 4 high and stays on the map is allowed.
 - A stone sinks exactly when you land on it from higher than its strength, and topples the way that it leans. A landing that it survives costs it your height and leaves its lean alone, and no other stone changes.
 - You can wait on a bank, and nowhere else. A move that's refused leaves the trip as it was.
-- Every cell that your next bounce could land on counts as clear of mist. The mist clears only where you can see, which is twice your height along your row and column. A higher bounce clears all that a lower one would, and no turn brings the mist back.
+- In either mist, every cell that your next bounce could land on counts as clear. A landing clears exactly those cells and a circle, whose radius is twice your height in thin mist and your height in thick, plus half a cell. A higher bounce clears all that a lower one would from the same cell, and no turn brings the mist back. No key changes the mist that you chose.
 - A letter is delivered exactly when you land at its address. You win exactly when you land at home with none left, and splash exactly when you come down with no land, standing stone or log under you.
 - In each turn, whether you bounce or wait, every log moves exactly once: one cell straight downstream, unless a sunken stone also turns it one cell aside. A log is gone only if that takes it onto land or off the map. New ones come in only at the top of a current, in two turns of every five.
 - The game plays each move once, by these rules. Undo puts the trip back as it was before the last turn.
@@ -64,7 +64,7 @@ Of hints:
 Of what you're shown:
 - The symbol for a stone in sight has its true strength, and its true lean if a log is on it or is found to be coming. Finding those is only tested. The symbol for water or a sunken stone in sight has a log exactly if one is there, and a sunken stone's points the way that it fell. That goes for the cell beneath you too, unless you've splashed. In the mist, all that's in the water looks alike.
 - A place's signs show `✉` exactly while you have its letter, and home's show `⌂` once the bag is empty, in the mist or out of it.
-- A bounce's preview tells truly whether it would sink a stone, wear it and by how much, ride a log, splash, deliver or win. The warning color goes with exactly the previews that sink a stone, and a preview has a color exactly if it lands you on some footing.
+- A bounce's preview tells truly whether it would sink a stone, wear it and by how much, ride a log, splash, deliver or win. The warning color goes with exactly the previews that sink a stone, and a preview has a color exactly if it lands you on some footing. A hint puts its own color in place of that, but a lit key is underlined exactly if it sinks a stone, hinted or not.
 - From a trip's first turn until it's won, no screen quits but the one that asks "Abandon this trip?".
 
 These last proofs stop at the choice of a hint, a symbol, a preview, a color or whether to quit. Reading the keys and drawing the screen are only tested.
@@ -73,8 +73,9 @@ These last proofs stop at the choice of a hint, a symbol, a preview, a color or 
 Before you're given a river, its round trip is played through the game's own rules, and the river is thrown away unless that wins. It's only tested that the search finds a river, which is tried for every river that can come up at random.
 
 ## What's only tested
-- **The screen.** After each turn of generated trips, on the tested route and off it, every cell of the map is compared with the trip, for its strength, lean, logs, mist, lit key and warning color. Examples cover the rest: that a key's letter hides neither a strength nor a lean, which cells have a sign or a current, how far you see on a slant, the other colors, the words, the score and the animation.
-- **Other terminals.** With 16 colors, nothing is drawn in its background's color, and each kind of key has its own. With none, a key that would sink a stone still stands out.
+- **The screen.** After each turn of generated trips, on the tested route and off it, in both mists, every cell of the map is compared with the trip, for its strength, lean, logs, mist, lit key and warning color. Examples cover the rest: that a key's letter hides neither a strength nor a lean, which cells have a sign or a current, the other colors, the words, the score and the animation.
+- **The mist.** That `--mist` chooses it, that the map is drawn in it during a bounce, in the replay and on the next river, and that the same keys give the same trip, hints and score in both. The code that plays a turn, finds a hint or scores a win is never told which mist you chose.
+- **Other terminals.** With 16 colors, nothing is drawn in its background's color, and each kind of key has its own, as does the hinted one. With none, a key that's hinted or would sink a stone still stands out.
 - **The keys.** That each asks for the right direction and height, that one q only brings up the question, and that undo, retry, the next river and the replay do what their keys say.
 - **Hints.** That a search usually settles a position, that the turn offered is the latest with a hint and H there names a key, how long an answer stays, its words and its highlight, and that a retry or a new river starts the count again. On small rivers, verdicts are also compared with trying everything. test/hints.stet and slow/hard_hint.stet time a hint after a thousand turns, and type ahead of it.
 - **The rivers.** That you start at home with a letter for every other place, the number of islands, that rougher water has fewer and weaker stones, and that a number keeps giving the same river. Generated rivers are also replayed on a separate model of the rules.
