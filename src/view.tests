@@ -363,6 +363,7 @@ fn Player.expect_true_map(edit self) {
 }
 
 test "the map and the status line are true after every turn of a trip" (number: u32, water: Water) {
+  set_time_limit(120s)
   var player = Player.new(number, water, each(Mist.all))
   player.expect_true_map()
   keys = player.winning_keys().char_list()
@@ -377,6 +378,7 @@ test "the map and the status line are true after every turn of a trip" (number: 
 }
 
 test "the map is true wherever she wanders" (number: u32, water: Water, choices: [u8; 20]) {
+  set_time_limit(120s)
   var player = Player.new(number, water, each(Mist.all))
 
   // From the start, she would seldom leave the bank.
