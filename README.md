@@ -49,25 +49,29 @@ Of the rules:
 - A bounce is lower, the same or higher as asked, by at most one, and goes exactly that far in the direction asked. While a trip lasts, any such bounce that is 1 to 4 high and stays on the map is allowed.
 - A stone sinks exactly when you land on it from higher than its strength, and topples the way that it leans. A landing that it survives costs it your height and leaves its lean alone, and no other stone changes.
 - You can wait on a bank, and nowhere else. A move that's refused leaves the trip as it was.
-- In either mist, every cell that your next bounce could land on counts as clear. A landing clears exactly those cells and a circle, whose radius is twice your height in thin mist and your height in thick, plus half a cell. A higher bounce clears all that a lower one would from the same cell, and no turn brings the mist back. No key changes the mist that you chose.
+- In either mist, every cell that your next bounce could land on counts as clear. A landing clears exactly those cells and a circle, whose radius is twice your height in thin mist and your height in thick, plus half a cell.
+- A higher bounce clears all that a lower one would from the same cell, and no turn brings the mist back. No key changes the mist that you chose.
 - A letter is delivered exactly when you land at its address. You win exactly when you land at home with none left, and splash exactly when you come down with no land, standing stone or log under you.
 - In each turn, whether you bounce or wait, every log moves exactly once: one cell straight downstream, unless a sunken stone also turns it one cell aside. A log is gone only if that takes it onto land or off the map. New ones come in only at the top of a current, in two turns of every five.
 - The game plays each move once, by these rules. Undo puts the trip back as it was before the last turn.
 
 Of hints:
 - The move that a hint names begins a win of exactly the turns that it counts, from the trip as it now is. If you play it, you've won, or the next hint names a move with a smaller count.
-- A trip is called lost only if no moves at all would win it.
+- A hint says "This trip can't be won" only if no moves at all would win it. "No way home found" promises nothing, and can come even while you're following the route that V shows.
 - Before the first turn, a hint names a move and counts at most par. If a move wins at once, it names such a move and counts 1.
 - The turn that's offered is an earlier one, from which the trip can be won. Going back puts the trip as it was then, counts an undo for each turn, and does nothing without an offer.
 - Asking changes neither the trip nor what undo would bring back. It counts one hint, or does nothing if an answer is showing or you've won.
 
 Of what you're shown:
-- The symbol for a stone in sight has its true strength, and its true lean if a log is on it or is found to be coming. Finding those is only tested. The symbol for water or a sunken stone in sight has a log exactly if one is there, and a sunken stone's points the way that it fell. That goes for the cell beneath you too, unless you've splashed. In the mist, all that's in the water looks alike.
+- A stone in sight shows its true strength. It shows its true lean if a log is on it, or if the game finds that one is coming. Finding the logs that are coming is only tested.
+- Water or a sunken stone in sight shows a log exactly if one is there, and a sunken stone points the way that it fell.
+- Both of those go for the cell beneath you too, unless you've splashed. In the mist, all that's in the water looks alike.
 - A place's signs show `✉` exactly while you have its letter, and home's show `⌂` once the bag is empty, in the mist or out of it.
-- A bounce's preview tells truly whether it would sink a stone, wear it and by how much, ride a log, splash, deliver or win. The warning color goes with exactly the previews that sink a stone, and a preview has a color exactly if it lands you on some footing. A hint puts its own color in place of that, but a lit key is underlined exactly if it sinks a stone, hinted or not.
-- From a trip's first turn until it's won, no screen quits but the one that asks "Abandon this trip?".
+- A bounce's preview tells truly whether it would sink a stone, wear it and by how much, ride a log, splash, deliver or win.
+- A key is lit exactly if it lands you on some footing. A lit key is underlined and has the warning color exactly if it sinks a stone. A hint changes its color, but not its underline.
+- From a trip's first turn until it's won, q quits only once it has asked "Abandon this trip?". Ctrl-C, R and N end a trip without asking.
 
-These last proofs stop at the choice of a hint, a symbol, a preview, a color or whether to quit. Reading the keys and drawing the screen are only tested.
+These last proofs stop at the choice of a hint, a symbol, a preview, a color or whether to quit. Reading the keys and drawing the screen are only tested. So is the advice that comes without H: "There's only water in reach. Press u to undo." doesn't prove that a trip is lost, and on a bank you may still win by waiting.
 
 ## What's checked on every call
 Before you're given a river, its round trip is played through the game's own rules, and the river is thrown away unless that wins. It's only tested that the search finds a river, which is tried for every river that can come up at random.
