@@ -25,3 +25,33 @@ README.md or NOTES.md allows the first three, so they aren't counted as bugs.
 - The same keys in both mists, side by side on eight rivers. The status, news and hints matched, and so did every cell that thick mist showed.
 - 9,000 straying trips on rivers 1000 to 3999, and about 1,400 more on the 41 hardest rivers found, each ending in H, U and H. None panicked, the first H never took a second, and the second always named a key. slow/survey.stet gives README.md's counts.
 - A log is hidden while she's on the stone that it's passing, as NOTES.md says (calm river 1, `tgllhw`). The stone's strength and lean still show, and I saw no harm in it.
+
+## 2027-01-08, a second review, at 63f6e2d
+The code hasn't changed since the review above, so its findings stand. I found nothing new that's serious.
+
+### Bugs
+All three are minor.
+1. **Backspace doesn't undo on a terminal whose Backspace key sends Ctrl-H.**
+   - Input: `stty erase '^H'; TERM=vt100 tmp/main --river 1`, then `lll` and Backspace, which is the byte 8 there.
+   - Right answer: turn 2. README.md says that "u or Backspace" undoes a turn, and asks only for UTF-8 and 78 by 24.
+   - What it did: it stayed on turn 3, and said nothing. It's the same with `TERM` set to xterm or xterm-256color. `u` and the byte 127 both work.
+2. **Ctrl-C doesn't quit if it follows Esc during a slow hint.** This may be another face of bug 2 above.
+   - Input: the river and bounces of that bug, and H. While it's searching, press Esc and, 0.15 s later, Ctrl-C.
+   - Right answer: it quits, as NOTES.md says that Ctrl-C "always does". It does without the Esc, or once the hint has come.
+   - What it did: it was still running two seconds later.
+3. **After an undo, she's told to deliver letters that she doesn't have.**
+   - Input: `--river 1`, and then `llldhhlafjfwidakkgadju`.
+   - Right answer: no call to deliver, since every letter has been.
+   - What it did: it said "Take a letter to every ✉, and get back to ⌂.", right above "The bag is empty. Get home on what's left!"
+
+### For the owner to decide
+- **A hint's count can be 22 turns more than the rest of V's route, for a player who is exactly on it.** README.md allows that: "There may be a shorter win." On wild river 5498, where par is 32, `llhH` says "You can be home in 50 turns." Following the hints ends 6 over par, while the route's other 29 keys, `lddstjllajtfgaggdlittdfkfatff`, win on par. I asked a first hint at every turn of the route on rivers 4000 to 5999 of each water. Of 187,021 answers, 6% counted more than the rest of the route, 439 by ten or more, and 17 named no key. Should H use the rest of that route while she's on it? That would also settle the first question above.
+- **A win owns up to hints, but not to V.** On calm river 1 in thick mist, the replay shows a whole win and 83% of the map. A win straight afterward says only "4 under par, with 0 undos." Should the score say that she watched?
+
+### Also tried, with nothing found
+- The terminal: Ctrl-Z and `fg`; SIGTERM, SIGHUP, SIGINT and SIGQUIT, after each of which its modes were put back; closing it in a trip; a pipe or /dev/null for input or output; and starting at sizes from 1 by 1 to 1,000 by 500.
+- Resizing in a trip, in the replay and during a slow hint, and the rules and a long status line at exactly 78 by 24. Keys typed on a cramped screen or in the replay left the trip alone.
+- Function keys, Home, modified arrows, mouse reports and stray bytes, including sequences that contain R, N, H or a bounce key. None played a move or ended a trip. After a win, Enter from the rules or the replay didn't also go on to the next river.
+- 100,000 river numbers drawn from the whole range, in each water. Each was built within 10 ms, with a par from 14 to 68.
+- 220,000 hints on 2,100 rivers, mixed with stray keys, undos, U and undone wins. None panicked, and H always named a key after U. None counted over 5 turns with an empty bag and a win within 4.
+- 150 positions too hard to settle, each followed by 1,000 waits, and a trip with H on each of 1,000 waits. The slowest answer took 0.9 s.
