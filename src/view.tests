@@ -486,6 +486,18 @@ test advice_on {
   1, :calm, "llldhhlafjfwidakkgadjHH" => "Hint: press j. You can be home in 1 turn."
 }
 
+test "with only water in reach, she's told that she can wait if she's on a bank" {
+  wait_or_undo = "There's only water in reach. Press space to wait, or u to undo."
+  var player = Player.new(65, :brisk)
+  expect player.advice_after("llj") == wait_or_undo
+  expect player.advice_after(" ") == wait_or_undo
+  expect player.advice_after(" ") == ""
+  expect player.advice_after("hhdhgthlajafiwjf").starts_with("1 over par, with 0 undos.")
+
+  expect advice_on(7, :brisk, "lllhdswgkhil") == wait_or_undo
+  expect advice_on(1, :calm, "igild") == "There's only water in reach. Press u to undo."
+}
+
 test hint_text {
   :way_home([:wait, :wait]) => "Hint: press space. You can be home in 2 turns."
   :unsettled(5)             => "No way home found. Press U to go back to turn 5."
