@@ -214,6 +214,26 @@ pub spec fn Trip.can_be_won(self) -> Bool {
   any moves: List<Move> { @wins(moves) }
 }
 
+// Off the banks she has to bounce, so she's lost if there's nothing to land on.
+pub proof fn stranded_in_midstream_is_lost(now: Trip) {
+  claim if now.status is :underway and now.is_stranded() and not now.is_on_bank() {
+    not now.can_be_won()
+  }
+
+  if now.status is :underway and now.is_stranded() and not now.is_on_bank() {
+    prove every chosen: Bounce { bounce.all_bounces().has(chosen) }
+    prove every chosen: Bounce {
+      if now.carrier.next(chosen) is some(landing) { not now.river.has_footing(landing.spot) }
+    }
+
+    prove every move: Move {
+      if now.after(move) is some(next) { next.status is :splashed }
+    }
+
+    prove every moves: List<Move> { not now.wins(moves) } by { unfold now.wins(moves) 2 }
+  }
+}
+
 pub fn Trip.is_won_by(self, moves: [Move]) -> Bool {
   claim result == @wins(moves)
 

@@ -11,7 +11,7 @@ import ./hint { Hint }
 import ./keypad
 import ./palette
 import ./portrait
-import ./trip { Mist }
+import ./trip { Mist, Trip }
 
 const time_per_cell = 50ms
 const time_per_demo_turn = 700ms
@@ -138,15 +138,28 @@ fn news(game: Game) -> Text {
 
 fn advice(game: Game) -> Text {
   if game.hint is some(answer) { return hint_text(answer) }
+  if game.trip.status is :won { return win_advice(score(game)) }
 
-  match game.trip.status {
-    :won => win_advice(score(game))
-    :splashed => "Press u to undo that bounce, or R to start this river again."
-    :underway if game.trip.is_stranded() => "There's only water in reach. Press u to undo."
-    :underway if game.turns() == 0 =>
-      "Press a letter that's lit on the map to bounce there, or ? for the rules."
-    :underway if game.trip.letters.is_empty() => "The bag is empty. Get home on what's left!"
-    :underway => ""
+  trip_advice(game.trip, game.turns())
+}
+
+fn trip_advice(now: Trip, turns: Size) -> Str {
+  require now.status is not :won
+
+  // She's never told only to undo while she could still win.
+  claim if result.contains("undo") and not result.contains("wait") { not now.can_be_won() }
+
+  proof trip.stranded_in_midstream_is_lost(now)
+  if now.status is :splashed {
+    "Press u to undo that bounce, or R to start this river again."
+  } else if now.is_stranded() {
+    "There's only water in reach. Press u to undo."
+  } else if turns == 0 {
+    "Press a letter that's lit on the map to bounce there, or ? for the rules."
+  } else if now.letters.is_empty() {
+    "The bag is empty. Get home on what's left!"
+  } else {
+    ""
   }
 }
 
