@@ -17,11 +17,13 @@
 11. Asking for a hint never changes my trip.
 12. The mist changes only what I see. The same keys on the same river give the same trip, hints and score in thin mist and in thick.
 13. In either mist, a higher bounce clears all that a lower one would from the same cell.
+14. Hints aside, I'm never told only to undo while I could still win.
 
 ## Other rules that a player would notice
 - The game goes by turns. Between keys she's drawn bouncing, but no stone wears and no log moves.
 - She sets out at height 1, so her first bounce is 1 or 2 high.
 - A bank doesn't reset her height. She may stop there for as long as she likes, and sets off within one of the height that she arrived at.
+- With only water in reach, she's told to undo. On either bank she's told to wait or undo, whether or not a log is coming.
 - She has to reach the far bank, which gets a letter as each island does.
 - She doesn't go down with a stone that she sinks. She springs off, and loses only that footing.
 - A stone shows its lean only if logs will pass it. So she can sink one without knowing its lean, and it then turns a current that's diverted to it later.

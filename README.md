@@ -69,9 +69,10 @@ Of what you're shown:
 - A place's signs show `✉` exactly while you have its letter, and home's show `⌂` once the bag is empty, in the mist or out of it.
 - A bounce's preview tells truly whether it would sink a stone, wear it and by how much, ride a log, splash, deliver or win.
 - A key is lit exactly if it lands you on some footing. A lit key is underlined and has the warning color exactly if it sinks a stone. A hint changes its color, but not its underline.
+- The advice that comes without H tells you to undo, with no word of waiting, only if no moves at all would win.
 - From a trip's first turn until it's won, q quits only once it has asked "Abandon this trip?". Ctrl-C, R and N end a trip without asking.
 
-These last proofs stop at the choice of a hint, a symbol, a preview, a color or whether to quit. Reading the keys and drawing the screen are only tested. So is the advice that comes without H: "There's only water in reach. Press u to undo." doesn't prove that a trip is lost, and on a bank you may still win by waiting.
+These last proofs stop at the choice of a hint, a symbol, a preview, a color, a line of advice or whether to quit. Reading the keys and drawing the screen are only tested.
 
 ## What's checked on every call
 Before you're given a river, its round trip is played through the game's own rules, and the river is thrown away unless that wins. It's only tested that the search finds a river, which is tried for every river that can come up at random.

@@ -152,6 +152,8 @@ fn trip_advice(now: Trip, turns: Size) -> Str {
   proof trip.stranded_in_midstream_is_lost(now)
   if now.status is :splashed {
     "Press u to undo that bounce, or R to start this river again."
+  } else if now.is_stranded() and now.is_on_bank() {
+    "There's only water in reach. Press space to wait, or u to undo."
   } else if now.is_stranded() {
     "There's only water in reach. Press u to undo."
   } else if turns == 0 {
