@@ -482,6 +482,7 @@ test advice_on {
   3, :wild, "khhllsawt"               => ""
   3, :wild, "khhllsawtH"              => "This trip can't be won. Press U to go back to turn 5."
   3, :calm, "kllthdfhtsfdhgH"         => "This trip can't be won. Press U to go back to turn 13."
+  3695, :wild, "lhH"                  => "This trip can't be won. Press U to go back to turn 1."
   1, :calm, "lllwH"                   => "This trip can't be won. Press U to go back to turn 3."
   1, :calm, "llldhhlafjfwidakkgadjHH" => "Hint: press j. You can be home in 1 turn."
 }
@@ -530,6 +531,18 @@ test "following the hints wins, with a count that falls from at most par" (
   var player = Player.new(number, water)
   player.follow_hints_to_a_win(player.app.game.round.tested_route.size)
   expect player.screen().contains("with 0 undos and {player.app.game.turns()} hints.")
+}
+
+test "on the route that V shows, H names a key and counts at most the rest of par" {
+  (number, water, keys, rest) = each(
+    (u32(3695), Water.wild, "l", 33),
+    (u32(3695), Water.wild, "liu", 33),
+    (u32(2927), Water.calm, "hh", 37),
+    (u32(5498), Water.wild, "llh", 29),
+  )
+  var player = Player.new(number, water)
+  _ = player.press(keys)
+  expect player.ask() is some((_, count)) and count <= rest
 }
 
 test "a hint outlasts a refused key, the rules, the replay and the question about quitting" {
