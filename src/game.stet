@@ -10,6 +10,8 @@ pub type Game {
   pub readonly trip: Trip,
   // The trip as it was before each turn so far.
   past: List<Frozen<Trip>> = [],
+  // The move that she made from each of those.
+  moves: List<Move> = [],
   // What came of the latest key.
   pub readonly news: Outcome? = none,
   pub readonly undo_count: Size = 0,
@@ -31,10 +33,25 @@ pub type Game {
   } else {
     identical(@past[0], Frozen.of(@round.start))
   }
+  // The moves are those that brought her here.
+  claim @moves.size == @past.size
+  claim every turn, move in @moves {
+    @past[turn].after(move) is some(next) and identical(next, trip_on(turn + 1, @past, @trip))
+  }
+
+spec fn trip_on(turn: Size, past: [Frozen<Trip>], now: Trip) -> Trip {
+  if turn < past.size { past[turn] } else { now }
+}
 
 pub fn Game.new(take round: Round) -> Game { Game { trip: round.start, round } }
 
 pub fn Game.turns(self) -> Size { @past.size }
+
+// She has taken at least this many turns, and they were the tested route's first ones.
+spec fn Game.has_followed_route_for(self, turns: Int) -> Bool {
+  0 <= turns <= min(@moves.size, @round.tested_route.size)
+    and every turn in 0..turns { @moves[turn] == @round.tested_route[turn] }
+}
 
 spec fn after_one_turn(before: Trip, move: Move) -> Trip {
   var after = before
@@ -57,6 +74,7 @@ pub fn Game.play(edit self, move: Move) {
   before = Frozen.of(@trip)
   @trip.play(move) catch _ { return }  // The news says why.
   @past.push(before)
+  @moves.push(move)
   @hint = none
   @cells_to_fly = if move is :wait { 0 } else { @trip.carrier.height - 1 }
 }
@@ -90,6 +108,7 @@ pub fn Game.undo(edit self) {
   }
 
   before = @past.pop() else return
+  _ = @moves.pop()
   @trip = before
   @news = none
   @hint = none
@@ -119,6 +138,16 @@ pub fn Game.ask_for_hint(edit self) {
         if @trip.wins(route) { given.is_within(route.size) }
       })
       and (if given is :way_home(route) { @promises.has(route[1..]) })
+  }
+
+  // While she's on the tested route, the count is at most the rest of par. Once she has left it, no
+  // turn that she took on it is taken back.
+  claim if is_answered and @has_followed_route_for(@turns()) {
+    @hint is some(given) and given.is_within(@round.tested_route.size - @turns())
+  }
+
+  claim if is_answered and @hint is some(:lost(offered) | :unsettled(offered)) {
+    not @has_followed_route_for(offered + 1)
   }
 
   if @hint is not none or @trip.status is :won { return }

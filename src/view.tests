@@ -545,6 +545,25 @@ test "on the route that V shows, H names a key and counts at most the rest of pa
   expect player.ask() is some((_, count)) and count <= rest
 }
 
+test "at every turn of that route, even after a slip that's undone, H is within par" (
+  number: u32,
+  water: Water,
+  choice: u8,
+) {
+  set_time_limit(120s)
+  round = Round.new(number, water)
+  var on_route = Game(round)
+  for turn, move in round.tested_route {
+    var asker = copy on_route
+    asker.ask_for_hint()
+    expect asker.hint is some(:way_home(route)) and turn + route.size <= round.tested_route.size
+
+    on_route.play(trip.all_moves[choice % trip.all_moves.size])
+    if on_route.turns() > turn { on_route.undo() }
+    on_route.play(move)
+  }
+}
+
 test "a hint outlasts a refused key, the rules, the replay and the question about quitting" {
   var player = Player.new()
   (keys, idle_key) = each(("H", "u"), ("H", "d"), ("lH", " "), ("lH", "q\r"), ("lllwH", "l"))
