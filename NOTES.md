@@ -18,6 +18,7 @@
 12. The mist changes only what I see. The same keys on the same river give the same trip, hints and score in thin mist and in thick.
 13. In either mist, a higher bounce clears all that a lower one would from the same cell.
 14. Hints aside, I'm never told only to undo while I could still win.
+15. While I'm on the route that V shows, following the hints wins within par.
 
 ## Other rules that a player would notice
 - The game goes by turns. Between keys she's drawn bouncing, but no stone wears and no log moves.
@@ -39,7 +40,8 @@
 - Mist that has cleared stays clear, unless the turn is undone. The places that she's heading for show through it.
 - Undo has no limit, and a win says how often it was used. A retry starts that count again.
 - R and N throw a trip away without asking, since they need Shift. Neither can be undone.
-- A hint's count includes the key that it names. It's at most par before the first turn, it's 1 whenever a key wins at once, and it falls each time that a hint is followed.
+- A hint's count includes the key that it names. It's 1 whenever a key wins at once, and it falls each time that a hint is followed.
+- While her turns so far are the first of V's route, even after undoing, H names a key and counts at most par less those turns. Once she has strayed, U never goes back past her last turn on that route.
 - U works only while a hint offers it, and counts as one undo for each turn that it takes back. H always names a key on the turn that it goes to.
 - A hint may rely on what the mist hides. It stays until the trip changes or starts afresh, and the game never volunteers one. H does nothing after a win, or on any other screen.
 - H answers within two seconds, even on a trip of a thousand turns, and keys typed meanwhile aren't lost. The same keys on the same river always give the same hints.

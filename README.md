@@ -57,9 +57,9 @@ Of the rules:
 
 Of hints:
 - The move that a hint names begins a win of exactly the turns that it counts, from the trip as it now is. If you play it, you've won, or the next hint names a move with a smaller count.
-- A hint says "This trip can't be won" only if no moves at all would win it. "No way home found" promises nothing, and can come even while you're following the route that V shows.
-- Before the first turn, a hint names a move and counts at most par. If a move wins at once, it names such a move and counts 1.
-- The turn that's offered is an earlier one, from which the trip can be won. Going back puts the trip as it was then, counts an undo for each turn, and does nothing without an offer.
+- A hint says "This trip can't be won" only if no moves at all would win it. "No way home found" promises nothing.
+- While your turns so far are the first of the route that V shows, a hint names a move and counts at most par less those turns. If a move wins at once, it names such a move and counts 1.
+- The turn that's offered is an earlier one, from which the trip can be won, and is never before your last turn on V's route. Going back puts the trip as it was then, counts an undo for each turn, and does nothing without an offer.
 - Asking changes neither the trip nor what undo would bring back. It counts one hint, or does nothing if an answer is showing or you've won.
 
 Of what you're shown:

@@ -53,6 +53,21 @@ spec fn Game.has_followed_route_for(self, turns: Int) -> Bool {
     and every turn in 0..turns { @moves[turn] == @round.tested_route[turn] }
 }
 
+// Returns her last turn on the tested route, from which the rest of that route wins.
+fn Game.last_turn_on_route(self) -> Size {
+  claim @has_followed_route_for(result) and not @has_followed_route_for(result + 1)
+  claim trip_on(result, @past, @trip).wins(@round.tested_route[result..])
+
+  for turn, move in @moves {
+    invariant @has_followed_route_for(turn)
+    invariant trip_on(turn, @past, @trip).wins(@round.tested_route[turn..])
+
+    if @round.tested_route.get(turn) != move { return turn }
+  }
+
+  @turns()
+}
+
 spec fn after_one_turn(before: Trip, move: Move) -> Trip {
   var after = before
   after.play(move) catch _ {}
@@ -152,7 +167,11 @@ pub fn Game.ask_for_hint(edit self) {
 
   if @hint is not none or @trip.status is :won { return }
 
-  answer = hint.find(@trip, @past, @promises + [@round.tested_route])
+  on_route = @last_turn_on_route()
+  var known = @promises + [@round.tested_route]
+  if on_route == @turns() { known.push(@round.tested_route[on_route..]) }
+
+  answer = hint.find(@trip, @past, known, on_route)
   if answer is :way_home(route) { @promises.push_unique(route[1..]) }
   @hint = answer
   @hint_count += 1

@@ -27,19 +27,20 @@ pub spec fn Hint.is_within(self, turns: Int) -> Bool {
   self is :way_home(route) and route.size <= turns
 }
 
-// `past` has the trip as it was before each turn. The `known` routes are tried as well as a search,
-// and one of them has to win from the start.
+// `past` has the trip as it was before each turn. The `known` routes are tried as well as a search.
+// The caller knows of a win from `safe_turn`, so no earlier turn is offered.
 pub fn find(
   now: Trip,
   past: [Frozen<Trip>],
   known: [List<Move>],
+  safe_turn: Size,
   limit: Size = steps_per_search,
 ) -> Hint {
   require now.status is not :won
 
   claim result.is_true_of(now)
   claim if result is :lost(turn) | :unsettled(turn) {
-    turn == 0 or (turn < past.size and past[turn].can_be_won())
+    turn == safe_turn or (safe_turn < turn < past.size and past[turn].can_be_won())
   }
 
   claim every route in known {
@@ -53,7 +54,7 @@ pub fn find(
   (verdict, _) = assess(now, known, limit)
   if verdict is :winnable(route) { return :way_home(route) }
 
-  back_to = turn_to_go_back_to(past, known, limit)
+  back_to = turn_to_go_back_to(past, known, safe_turn, limit)
   if verdict is :lost { :lost(back_to) } else { :unsettled(back_to) }
 }
 
@@ -84,8 +85,13 @@ fn assess(from: Trip, known: [List<Move>], limit: Size) -> (Verdict, Int) {
 }
 
 // A run of hard turns could use up all the steps, so it first glances for an easy one after them.
-fn turn_to_go_back_to(past: [Frozen<Trip>], known: [List<Move>], limit: Size) -> Size {
-  claim result == 0 or (result < past.size and past[result].can_be_won())
+fn turn_to_go_back_to(
+  past: [Frozen<Trip>],
+  known: [List<Move>],
+  safe_turn: Size,
+  limit: Size,
+) -> Size {
+  claim result == safe_turn or (safe_turn < result < past.size and past[result].can_be_won())
 
   var glance = Lookback {
     known,
@@ -94,7 +100,7 @@ fn turn_to_go_back_to(past: [Frozen<Trip>], known: [List<Move>], limit: Size) ->
     tries_later_first: true,
   }
 
-  easy = glance.latest_winnable(past, 1) else 0
+  easy = glance.latest_winnable(past, safe_turn + 1) else safe_turn
   var study = Lookback { known, limit, steps_left: full_searches * limit, tries_later_first: false }
   study.latest_winnable(past, easy + 1) else easy
 }
@@ -109,7 +115,7 @@ data Lookback {
 
 // Looks at the turns from `first` on. A lost trip stays lost, so a settled turn rules out half.
 fn Lookback.latest_winnable(edit self, past: [Frozen<Trip>], first: Size) -> Size? {
-  claim if result is some(turn) { turn < past.size and past[turn].can_be_won() }
+  claim if result is some(turn) { first <= turn < past.size and past[turn].can_be_won() }
 
   if first >= past.size or @steps_left < @limit { return none }
 

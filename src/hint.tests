@@ -8,7 +8,7 @@ fn hint_after(round: Round, moves: [Move], limit: Size = steps_per_search) -> Hi
     now.play(move)
   }
 
-  find(now, past, [round.tested_route], limit)
+  find(now, past, [round.tested_route], 0, limit)
 }
 
 fn hint_on(number: u32, water: Water, keys: Str) -> Hint {
@@ -73,6 +73,6 @@ test "a thousand hard turns don't hide an easy one before or after them" {
     1000,
     turn => Frozen.of(if turn < easy_turns { nearly_home } else { round.start }),
   )
-  expect turn_to_go_back_to(past, [], 64) == easy_turns - 1
-  expect turn_to_go_back_to(past.reversed(), [], 64) == 999
+  expect turn_to_go_back_to(past, [], 0, 64) == easy_turns - 1
+  expect turn_to_go_back_to(past.reversed(), [], 0, 64) == 999
 }
