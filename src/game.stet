@@ -25,8 +25,8 @@ pub type Game {
 }
   // The hint that's showing is never false or stale.
   claim if @hint is some(answer) { answer.is_true_of(@trip) }
-  claim if @hint is some(:lost(turn) | :unsettled(turn)) {
-    turn < @past.size and @past[turn].can_be_won()
+  claim if @hint is some(:lost(offer) | :unsettled(offer)) {
+    offer.turn < @past.size and @past[offer.turn].can_be_won()
   }
   claim if @past.is_empty() {
     identical(@trip, @round.start)
@@ -161,8 +161,8 @@ pub fn Game.ask_for_hint(edit self) {
     @hint is some(given) and given.is_within(@round.tested_route.size - @turns())
   }
 
-  claim if is_answered and @hint is some(:lost(offered) | :unsettled(offered)) {
-    not @has_followed_route_for(offered + 1)
+  claim if is_answered and @hint is some(:lost(offer) | :unsettled(offer)) {
+    not @has_followed_route_for(offer.turn + 1)
   }
 
   if @hint is not none or @trip.status is :won { return }
@@ -199,14 +199,14 @@ pub fn Game.hinted_move(self) -> Move? {
 // Undoes back to the turn that a hint is offering, if one is.
 pub fn Game.go_back(edit self) {
   claim if (old @hint) is some(:lost(offered) | :unsettled(offered)) {
-    identical((old @past)[..=offered], @past + [Frozen.of(@trip)])
-      and @undo_count == old @undo_count + (old @past).size - offered
+    identical((old @past)[..=offered.turn], @past + [Frozen.of(@trip)])
+      and @undo_count == old @undo_count + (old @past).size - offered.turn
   } else {
     identical(self, old self)
   }
 
-  some(:lost(turn) | :unsettled(turn)) = @hint else return
-  while @turns() > turn {
+  some(:lost(offer) | :unsettled(offer)) = @hint else return
+  while @turns() > offer.turn {
     invariant identical(
       (old @past + [Frozen.of(old @trip)])[..=@turns()],
       @past + [Frozen.of(@trip)],

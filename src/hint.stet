@@ -12,7 +12,11 @@ const full_searches = 11
 // Before those, the steps of one search are split this many ways.
 const glances = 32
 
-pub type Hint = way_home(List<Move>) | lost(back_to: Size) | unsettled(back_to: Size)
+pub type Hint = way_home(List<Move>) | lost(Offer) | unsettled(Offer)
+
+// The turn that U goes back to. It may be too far back if the steps ran out before a later turn was
+// either ruled out or searched in full.
+pub data Offer { turn: Size, may_be_too_far: Bool = false }
 
 pub spec fn Hint.is_true_of(self, now: Trip) -> Bool {
   match self {
@@ -27,6 +31,20 @@ pub spec fn Hint.is_within(self, turns: Int) -> Bool {
   self is :way_home(route) and route.size <= turns
 }
 
+spec fn names_a_key(from: Trip, known: [List<Move>], limit: Size) -> Bool {
+  assess(from, known, limit).0 is :winnable(_)
+}
+
+// The turn just before is offered if a hint there would name a key. Unless the offer warns her,
+// each later turn is one where it wouldn't, or one by which the trip was lost.
+spec fn Offer.wastes_no_turn(self, past: [Frozen<Trip>], known: [List<Move>], limit: Size) -> Bool {
+  every later in @turn + 1..past.size {
+    (@may_be_too_far and later < past.size - 1)
+      or not names_a_key(past[later], known, limit)
+      or any earlier in 0..later { not past[earlier].can_be_won() }
+  }
+}
+
 // `past` has the trip as it was before each turn. The `known` routes are tried as well as a search.
 // The caller knows of a win from `safe_turn`, so no earlier turn is offered.
 pub fn find(
@@ -39,9 +57,11 @@ pub fn find(
   require now.status is not :won
 
   claim result.is_true_of(now)
-  claim if result is :lost(turn) | :unsettled(turn) {
+  claim if result is :lost(Offer { turn, .. }) | :unsettled(Offer { turn, .. }) {
     turn == safe_turn or (safe_turn < turn < past.size and past[turn].can_be_won())
   }
+
+  claim if result is :lost(offer) | :unsettled(offer) { offer.wastes_no_turn(past, known, limit) }
 
   claim every route in known {
     if now.wins(route) { result.is_within(route.size) }
@@ -54,8 +74,8 @@ pub fn find(
   (verdict, _) = assess(now, known, limit)
   if verdict is :winnable(route) { return :way_home(route) }
 
-  back_to = turn_to_go_back_to(past, known, safe_turn, limit)
-  if verdict is :lost { :lost(back_to) } else { :unsettled(back_to) }
+  offer = Offer { turn: turn_to_go_back_to(past, known, safe_turn, limit) }
+  if verdict is :lost { :lost(offer) } else { :unsettled(offer) }
 }
 
 // Returns a verdict with the shortest win that's known or found, and the steps that it took.

@@ -16,10 +16,10 @@ fn hint_on(number: u32, water: Water, keys: Str) -> Hint {
 }
 
 test hint_on {
-  3, :wild, "khhllsawt"             => :lost(5)
-  3, :calm, "kllthdfhtsfdhg"        => :lost(13)
-  1, :calm, "lllw"                  => :lost(3)
-  1, :calm, "h"                     => :lost(0)
+  3, :wild, "khhllsawt"             => :lost(Offer { turn: 5, may_be_too_far: false })
+  3, :calm, "kllthdfhtsfdhg"        => :lost(Offer { turn: 13, may_be_too_far: false })
+  1, :calm, "lllw"                  => :lost(Offer { turn: 3, may_be_too_far: false })
+  1, :calm, "h"                     => :lost(Offer { turn: 0, may_be_too_far: false })
   1, :calm, "llldhhlafjfwidakkgadj" => :way_home(wander.moves_of("j"))
 }
 
@@ -33,7 +33,21 @@ test "before the first turn, the count is at most par, however short the search"
 }
 
 test "a search that gives up isn't taken for a lost trip" {
-  expect hint_after(Round.new(3, :wild), wander.moves_of("khhll"), 10) == :unsettled(0)
+  expect hint_after(Round.new(3, :wild), wander.moves_of("khhll"), 10)
+    == :unsettled(Offer { turn: 0 })
+}
+
+// The first choice is how far she follows the tested route, and she strays by the rest.
+fn stray_moves(round: Round, choices: [u8]) -> List<Move> {
+  var moves = copy round.tested_route[..choices[0] % round.tested_route.size]
+  var now = wander.along(round, choices[..1])
+  for choice in choices[1..] {
+    move = wander.dry_move(now, choice) else break
+    now.play(move)
+    moves.push(move)
+  }
+
+  moves
 }
 
 test "the turn to go back to is the latest with a hint" (
@@ -43,17 +57,31 @@ test "the turn to go back to is the latest with a hint" (
 ) {
   set_time_limit(120s)
   round = Round.new(number, water)
-  var moves = copy round.tested_route[..choices[0] % round.tested_route.size]
-  var now = wander.along(round, choices[..1])
-  for choice in choices[1..] {
-    move = wander.dry_move(now, choice) else break
-    now.play(move)
-    moves.push(move)
+  moves = stray_moves(round, choices)
+  if round.start.is_won_by(moves) { return }
+  if hint_after(round, moves) is :lost(offer) | :unsettled(offer) {
+    for turn in offer.turn..moves.size {
+      expect (hint_after(round, moves[..turn]) is :way_home(_)) == (turn == offer.turn)
+    }
   }
+}
 
-  if now.status is not :won and hint_after(round, moves) is :lost(back_to) | :unsettled(back_to) {
-    for turn in back_to..moves.size {
-      expect (hint_after(round, moves[..turn]) is :way_home(_)) == (turn == back_to)
+test "however few the steps, a later turn with a hint is warned of, and is never the last" (
+  number: u32,
+  water: Water,
+  choices: [u8; 20],
+) {
+  set_time_limit(120s)
+  round = Round.new(number, water)
+  moves = stray_moves(round, choices)
+  limit = each(300, 3000)
+  if round.start.is_won_by(moves) { return }
+  if hint_after(round, moves, limit) is :lost(offer) | :unsettled(offer) {
+    expect hint_after(round, moves[..offer.turn], limit) is :way_home(_)
+    for turn in offer.turn + 1..moves.size {
+      if hint_after(round, moves[..turn], limit) is :way_home(_) {
+        expect offer.may_be_too_far and turn < moves.size - 1
+      }
     }
   }
 }
@@ -62,7 +90,7 @@ test "turns that are too hard to settle don't hide a later one that's easy" {
   round = Round.new(1, :calm)
   moves = wander.moves_of("llldhhlafjfwidakkgadjw")
   expect hint_after(round, moves[..5], 64) is :unsettled(_)
-  expect hint_after(round, moves, 64) == :lost(21)
+  expect hint_after(round, moves, 64) == :lost(Offer { turn: 21 })
 }
 
 test "a thousand hard turns don't hide an easy one before or after them" {

@@ -7,7 +7,7 @@ import ./chart
 import ./game { Game }
 import ./grid
 import ./help
-import ./hint { Hint }
+import ./hint { Hint, Offer }
 import ./keypad
 import ./palette
 import ./portrait
@@ -171,9 +171,14 @@ fn hint_text(answer: Hint) -> Text {
       key = if route[0] is :bounce(chosen) { "{keypad.key_for(chosen)}" } else { "space" }
       "Hint: press {key}. You can be home in {route.size.with_noun("turn")}."
     }
-    :lost(turn) => "This trip can't be won. Press U to go back to turn {turn}."
-    :unsettled(turn) => "No way home found. Press U to go back to turn {turn}."
+    :lost(offer) => "This trip can't be won. {offer_text(offer)}"
+    :unsettled(offer) => "No way home found. {offer_text(offer)}"
   }
+}
+
+fn offer_text(offer: Offer) -> Text {
+  warning = if offer.may_be_too_far { " Or try u, then H." } else { "" }
+  "Press U to go back to turn {offer.turn}.{warning}"
 }
 
 // A score in the thousands leaves less room for the rest.

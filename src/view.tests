@@ -500,8 +500,9 @@ test "with only water in reach, she's told that she can wait if she's on a bank"
 }
 
 test hint_text {
-  :way_home([:wait, :wait]) => "Hint: press space. You can be home in 2 turns."
-  :unsettled(5)             => "No way home found. Press U to go back to turn 5."
+  :way_home([:wait, :wait])                      => "Hint: press space. You can be home in 2 turns."
+  :unsettled(Offer { turn: 5 })                  => "No way home found. Press U to go back to turn 5."
+  :lost(Offer { turn: 5, may_be_too_far: true }) => "This trip can't be won. Press U to go back to turn 5. Or try u, then H."
 }
 
 // Returns those on the map, and then those on the pads.
