@@ -45,7 +45,7 @@
 - U works only while a hint offers it, and counts as one undo for each turn that it takes back. H always names a key on the turn that it goes to.
 - A hint may rely on what the mist hides. It stays until the trip changes or starts afresh, and the game never volunteers one. H does nothing after a win, or on any other screen.
 - H answers within two seconds, even on a trip of a thousand turns, and keys typed meanwhile aren't lost. The same keys on the same river always give the same hints.
-- The two seconds come first. If a trip has too many hard turns to search them all, U goes to the latest win that was found in time, though H on a later turn might have named a key.
+- If H would name a key on the turn just before, that's the turn offered. Further back, the two seconds come first, and U goes to the latest win that was found in time. The line ends with "Or try u, then H." exactly if some later turn was neither ruled out nor searched as fully as H would search it.
 - The hinted key has a bright background that no other key has, on the map, on its pad and in the rules. It keeps its underline if it sinks a stone, and stands out with 16 colors and with none.
 - A win says how many hints were given, if any. Each answer counts as one, but H while its answer is showing doesn't. Undo gives none back, and a retry or a new river starts the count again.
 - If a win's score is too long for its line, "Press Enter for the next river." becomes "Enter goes on."

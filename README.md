@@ -40,7 +40,9 @@ H takes no turn, and answers in one of three ways. A win says how many answers y
 - **"This trip can't be won. Press U to go back to turn 5."** That's the latest turn from which the game finds a win.
 - **"No way home found. Press U to go back to turn 5."** The search reached its limit, so the trip may or may not be lost.
 
-The limit is 1,000,000 steps for a position, where a step tries one move or compares two positions. It also gives up if the wear of more than 32 stones matters at once. Finding the turn to go back to gets 12,000,000 steps in all. If many hard turns use those up, U may go back further than it has to.
+The limit is 1,000,000 steps for a position, where a step tries one move or compares two positions. It also gives up if the wear of more than 32 stones matters at once.
+
+To find the turn to go back to, it first gives the turn just before a full search, and offers that turn if H would name a key there. All earlier turns share 12,000,000 steps, so that the answer comes within two seconds. If many hard turns use those up, U may go back further than it has to, and the line ends with **"Or try u, then H."** That means that some turn after the offered one was neither ruled out nor searched as fully as H would search it.
 
 It was tried on rivers 0 to 999 of each water, following part of the tested route and then straying, with H at every turn. The limit was reached by 262 of 89,675 hints (0.3%), on 24 of the 3,000 trips. A hint took about 2 ms on average, and the slowest took 1.2 s. slow/survey.stet repeats this.
 
@@ -60,6 +62,7 @@ Of hints:
 - A hint says "This trip can't be won" only if no moves at all would win it. "No way home found" promises nothing.
 - While your turns so far are the first of the route that V shows, a hint names a move and counts at most par less those turns. If a move wins at once, it names such a move and counts 1.
 - The turn that's offered is an earlier one, from which the trip can be won, and is never before your last turn on V's route. Going back puts the trip as it was then, counts an undo for each turn, and does nothing without an offer.
+- The offer doesn't skip the turn just before if a full search of it finds a win. If it skips any other such turn, and the trip wasn't lost by then, it carries the warning.
 - Asking changes neither the trip nor what undo would bring back. It counts one hint, or does nothing if an answer is showing or you've won.
 
 Of what you're shown:
@@ -82,5 +85,5 @@ Before you're given a river, its round trip is played through the game's own rul
 - **The mist.** That `--mist` chooses it, that the map is drawn in it during a bounce, in the replay and on the next river, and that the same keys give the same trip, hints and score in both. The code that plays a turn, finds a hint or scores a win is never told which mist you chose.
 - **Other terminals.** With 16 colors, nothing is drawn in its background's color, and each kind of key has its own, as does the hinted one. With none, a key that's hinted or would sink a stone still stands out.
 - **The keys.** That each asks for the right direction and height, that one q only brings up the question, and that undo, retry, the next river and the replay do what their keys say.
-- **Hints.** That a search usually settles a position, that the turn offered is the latest with a hint and H there names a key, how long an answer stays, its words and its highlight, and that a retry or a new river starts the count again. On small rivers, verdicts are also compared with trying everything. test/hints.stet and slow/hard_hint.stet time a hint after a thousand turns, and type ahead of it.
+- **Hints.** That a search usually settles a position, that the turn offered is the latest with a hint and H there names a key, that H after u searches just as the offer did, that there's no warning when none is due, how long an answer stays, its words and its highlight, and that a retry or a new river starts the count again. On small rivers, verdicts are also compared with trying everything. test/hints.stet and slow/hard_hint.stet time a hint after a thousand turns, and type ahead of it.
 - **The rivers.** That you start at home with a letter for every other place, the number of islands, that rougher water has fewer and weaker stones, and that a number keeps giving the same river. Generated rivers are also replayed on a separate model of the rules.

@@ -6,7 +6,8 @@ import ./trip { Move, Trip }
 // always give the same hints.
 const steps_per_search = 1_000_000
 
-// Earlier turns share the steps of this many searches, which can halve 2,000 turns down to one.
+// The turn just before gets a search of its own. Earlier turns share the steps of this many
+// searches, which can halve 2,000 turns down to one.
 const full_searches = 11
 
 // Before those, the steps of one search are split this many ways.
@@ -31,18 +32,14 @@ pub spec fn Hint.is_within(self, turns: Int) -> Bool {
   self is :way_home(route) and route.size <= turns
 }
 
-spec fn names_a_key(from: Trip, known: [List<Move>], limit: Size) -> Bool {
+// Whether a hint from here would name a key.
+fn names_a_key(from: Trip, known: [List<Move>], limit: Size) -> Bool {
   assess(from, known, limit).0 is :winnable(_)
 }
 
-// The turn just before is offered if a hint there would name a key. Unless the offer warns her,
-// each later turn is one where it wouldn't, or one by which the trip was lost.
-spec fn Offer.wastes_no_turn(self, past: [Frozen<Trip>], known: [List<Move>], limit: Size) -> Bool {
-  every later in @turn + 1..past.size {
-    (@may_be_too_far and later < past.size - 1)
-      or not names_a_key(past[later], known, limit)
-      or any earlier in 0..later { not past[earlier].can_be_won() }
-  }
+// Whether the trip was already lost before this turn.
+spec fn is_ruled_out(turn: Int, past: [Frozen<Trip>]) -> Bool {
+  any earlier in 0..min(turn, past.size) { not past[earlier].can_be_won() }
 }
 
 // `past` has the trip as it was before each turn. The `known` routes are tried as well as a search.
@@ -61,7 +58,15 @@ pub fn find(
     turn == safe_turn or (safe_turn < turn < past.size and past[turn].can_be_won())
   }
 
-  claim if result is :lost(offer) | :unsettled(offer) { offer.wastes_no_turn(past, known, limit) }
+  // U never skips the turn just before if a hint there would name a key. If it skips any other such
+  // turn, she's warned.
+  claim if result is :lost(offer) | :unsettled(offer) {
+    every later in offer.turn + 1..past.size {
+      if names_a_key(past[later], known, limit) {
+        later < past.size - 1 and (offer.may_be_too_far or is_ruled_out(later, past))
+      }
+    }
+  }
 
   claim every route in known {
     if now.wins(route) { result.is_within(route.size) }
@@ -74,7 +79,7 @@ pub fn find(
   (verdict, _) = assess(now, known, limit)
   if verdict is :winnable(route) { return :way_home(route) }
 
-  offer = Offer { turn: turn_to_go_back_to(past, known, safe_turn, limit) }
+  offer = find_offer(past, known, safe_turn, limit)
   if verdict is :lost { :lost(offer) } else { :unsettled(offer) }
 }
 
@@ -105,24 +110,42 @@ fn assess(from: Trip, known: [List<Move>], limit: Size) -> (Verdict, Int) {
 }
 
 // A run of hard turns could use up all the steps, so it first glances for an easy one after them.
-fn turn_to_go_back_to(
-  past: [Frozen<Trip>],
-  known: [List<Move>],
-  safe_turn: Size,
-  limit: Size,
-) -> Size {
-  claim result == safe_turn or (safe_turn < result < past.size and past[result].can_be_won())
+fn find_offer(past: [Frozen<Trip>], known: [List<Move>], safe_turn: Size, limit: Size) -> Offer {
+  claim result.turn == safe_turn
+    or (safe_turn < result.turn < past.size and past[result.turn].can_be_won())
+  claim every later in result.turn + 1..past.size {
+    if names_a_key(past[later], known, limit) {
+      later < past.size - 1 and (result.may_be_too_far or is_ruled_out(later, past))
+    }
+  }
+
+  previous = past.size - 1
+  if previous <= safe_turn { return Offer { turn: safe_turn } }
+  if names_a_key(past[previous], known, limit) { return Offer { turn: previous } }
 
   var glance = Lookback {
     known,
     limit: limit / glances,
     steps_left: limit,
     tries_later_first: true,
+    end: previous,
   }
 
-  easy = glance.latest_winnable(past, safe_turn + 1) else safe_turn
-  var study = Lookback { known, limit, steps_left: full_searches * limit, tries_later_first: false }
-  study.latest_winnable(past, easy + 1) else easy
+  easy = glance.latest_winnable(past[..previous], safe_turn + 1) else safe_turn
+  var study = Lookback {
+    known,
+    limit,
+    steps_left: full_searches * limit,
+    tries_later_first: false,
+    end: glance.end,
+  }
+
+  turn = study.latest_winnable(past[..glance.end], easy + 1) else easy
+  for later in turn + 1..study.end {
+    if not study.too_hard.has(later) { return Offer { turn, may_be_too_far: true } }
+  }
+
+  Offer { turn }
 }
 
 data Lookback {
@@ -131,25 +154,39 @@ data Lookback {
   steps_left: Int,
   // Which way it goes on from a turn that it can't settle.
   tries_later_first: Bool,
+  // The turns from this one on need no more searching.
+  end: Size,
+  // The turns that it searched and couldn't settle.
+  too_hard: Set<Size> = Set(),
 }
 
 // Looks at the turns from `first` on. A lost trip stays lost, so a settled turn rules out half.
 fn Lookback.latest_winnable(edit self, past: [Frozen<Trip>], first: Size) -> Size? {
   claim if result is some(turn) { first <= turn < past.size and past[turn].can_be_won() }
+  claim @end == old @end or (@end < past.size and not past[@end].can_be_won())
+  claim every turn in @too_hard {
+    (old @too_hard).has(turn) or (turn < past.size and not names_a_key(past[turn], @known, @limit))
+  }
 
-  if first >= past.size or @steps_left < @limit { return none }
+  if first >= min(past.size, @end) or @steps_left < @limit { return none }
 
   middle = (first + past.size) / 2
   (verdict, steps) = assess(past[middle], @known, @limit)
   @steps_left -= steps
   match verdict {
     :winnable(_) => @latest_winnable(past, middle + 1) else middle
-    :lost => @latest_winnable(past[..middle], first)
-    :unsettled if @tries_later_first =>
-      @latest_winnable(past, middle + 1) else @latest_winnable(past[..middle], first)
+    :lost => {
+      @end = middle
+      @latest_winnable(past[..middle], first)
+    }
     :unsettled => {
-      earlier = @latest_winnable(past[..middle], first)
-      @latest_winnable(past, middle + 1) else earlier
+      @too_hard.add(middle)
+      if @tries_later_first {
+        @latest_winnable(past, middle + 1) else @latest_winnable(past[..middle], first)
+      } else {
+        earlier = @latest_winnable(past[..middle], first)
+        @latest_winnable(past, middle + 1) else earlier
+      }
     }
   }
 }

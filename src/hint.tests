@@ -101,6 +101,26 @@ test "a thousand hard turns don't hide an easy one before or after them" {
     1000,
     turn => Frozen.of(if turn < easy_turns { nearly_home } else { round.start }),
   )
-  expect turn_to_go_back_to(past, [], 0, 64) == easy_turns - 1
-  expect turn_to_go_back_to(past.reversed(), [], 0, 64) == 999
+  expect find_offer(past, [], 0, 64).turn == easy_turns - 1
+  expect find_offer(past.reversed(), [], 0, 64).turn == 999
+}
+
+// Returns the offer after three easy turns, then some lost ones, and then some hard ones.
+fn offer_after(lost_turns: Size, hard_turns: Size) -> Offer {
+  round = Round.new(1, :calm)
+  nearly_home = wander.along(round, [u8(round.tested_route.size - 1)])
+  splashed = round.start.after(wander.moves_of("h")[0]) else panic("h is allowed")
+  past = List.filled(3, Frozen.of(nearly_home))
+    + List.filled(lost_turns, Frozen.of(splashed))
+    + List.filled(hard_turns, Frozen.of(round.start))
+  find_offer(past, [], 0, 64)
+}
+
+test "there's no warning if each later turn was searched in full or ruled out" {
+  expect offer_after(0, each(0..=12)) == Offer { turn: 2 }
+  expect offer_after(1, each(0, 13, 500)) == Offer { turn: 2 }
+}
+
+test "there's a warning if even one later turn was neither" {
+  expect offer_after(0, each(13, 500)) == Offer { turn: 2, may_be_too_far: true }
 }
