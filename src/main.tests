@@ -5,6 +5,7 @@ import unix { FakeTerminal }
 import extra/tui
 import ./glyphs { Glyphs, backdrop }
 import ./grid { Spot }
+import ./wander
 
 with Env = FakeEnv.new(),
   Log = FakeLog.new(),
@@ -81,12 +82,15 @@ fn map_on_terminal(keys: Str, options: List<Text> = []) -> Glyphs {
   Stdin.after(1s, keys)
   Stdin.after(2s, "qq")
   expect main() == 0
+  Glyphs(last_frame(), left: 1, top: 1)
+}
 
-  // The map goes when the program leaves the alternate screen.
+// The screen goes when the program leaves the alternate one.
+fn last_frame() -> tui.Frame {
   (drawn, _) = Stdout.out.cut_bytes("\x1b[?1049l")
   var pane = tui.Pane.new(80, 24, 0)
   _ = pane.push(drawn)
-  Glyphs(pane.frame(0), left: 1, top: 1)
+  pane.frame(0)
 }
 
 test "the mist is thin unless the option says otherwise" {
@@ -147,6 +151,31 @@ test "with no color, a hinted key alone is in reverse video, and it keeps its un
   map = map_on_terminal("khhllH", thick_wild_river)
   reversed = grid.all_spots().flat_map(spot => map.cell(spot).filter(glyph => glyph.style.reverse))
   expect reversed is [hinted] and hinted.symbol == 'd' and hinted.style.underline
+}
+
+// Starts a game and types each of these in one go, which is how keys arrive if they're typed during
+// a hint. Returns the screen, or none if the keys ended the game.
+fn screen_after(river: Str, bursts: [Text]) -> Text? {
+  Env.arguments = ["--river", river]
+  Stdout.out.clear()
+  Stdin.scheduled.clear()
+  for index, burst in bursts { Stdin.after(100ms * (index + 1), burst) }
+
+  (started, time_to_type) = (Clock.monotonic(), 100ms * (bursts.size + 2))
+  Stdin.after(time_to_type, "\x03")
+  _ = main()
+  if Clock.monotonic() - started < time_to_type { none } else { last_frame().text() }
+}
+
+test "Esc and the key after it both count when they're typed during a hint" {
+  run_as_written()
+  screen = screen_after("3284", [wander.long_trip, "H", "{each("q", "?")}\x1bu"])
+  expect screen is some(text) and text.contains("Turn 66,") and text.contains("u undo")
+}
+
+test "Ctrl-C quits right after Esc" {
+  run_as_written()
+  expect screen_after("3284", [wander.long_trip, "H", "\x1b\x03"]) is none
 }
 
 test "every river that can come up at random gets built" {

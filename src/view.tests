@@ -691,12 +691,9 @@ test "a trip that was lost a thousand turns ago gets the same answer" {
   expect player.press("U").contains("Turn 5,") and player.app.game.undo_count == 1003
 }
 
-// Many of its turns are too hard to settle.
-const long_trip = "tllhhlhhfffgswwjhffwftidksksiwglttwgkittggttasghhgfhjgwgklflddatgji"
-
 test "U goes back one turn if that will do, however hard the turns before it are" {
   var player = Player.new(3284)
-  expect player.advice_after("{long_trip}H")
+  expect player.advice_after("{wander.long_trip}H")
     == "This trip can't be won. Press U to go back to turn 66."
   expect player.press("U").contains("Turn 66,") and player.ask() is not none
   expect advice_on(3, :wild, "khhllhH") == "This trip can't be won. Press U to go back to turn 5."
@@ -706,7 +703,7 @@ test "she's told if U may go back too far, and that fits the smallest terminal" 
   set_time_limit(120s)
   var player = Player.new(3284)
   player.session.resize((78, 24))
-  expect player.advice_after("{long_trip[..43]}H")
+  expect player.advice_after("{wander.long_trip[..43]}H")
     == "No way home found. Press U to go back to turn 17. Or try u, then H."
   expect player.press("u".repeat(14)).contains("Turn 29,") and player.ask() is not none
 }

@@ -4,6 +4,9 @@ import ./outcome
 import ./round { Round }
 import ./trip { Move, Trip }
 
+// On calm river 3284, many of these turns are too hard to settle.
+pub const long_trip = "tllhhlhhfffgswwjhffwftidksksiwglttwgkittggttasghhgfhjgwgklflddatgji"
+
 pub fn moves_of(keys: Str) -> List<Move> {
   keys.chars.map(
     key => trip.all_moves.first_where(move => match move {
