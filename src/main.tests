@@ -178,6 +178,60 @@ test "Ctrl-C quits right after Esc" {
   expect screen_after("3284", [wander.long_trip, "H", "\x1b\x03"]) is none
 }
 
+// Leaves out the pads, since the picture beside them moves with the clock.
+fn still_lines(screen: Text?) -> List<Text>? {
+  lines = (try screen).lines().map(line => copy line)
+  lines[..grid.rows + 3] + lines[23..]
+}
+
+const arrows: List<Text> = ["\x1b[A", "\x1b[B", "\x1b[C", "\x1b[D", "\x1bOA", "\x1bOC"]
+
+// Function keys and mouse reports, many of which hold a letter that's one of the game's keys.
+const idle_keys: List<Text> = [
+  "\x1bOP", "\x1bOR", "\x1b[15~", "\x1b[[A", "\x1b[H", "\x1bOH", "\x1b[<0;9;9M", "\x1b[<0;9;9m",
+  "\x1b[M ul",
+]
+
+test "the same keys do the same things, whether they come together or apart" (
+  strokes: [(Bool, Bool, u8); 5],
+) {
+  run_as_written()
+  set_time_limit(120s)
+
+  // V is left to the next test, as the replay moves with the clock.
+  plain = "wasdtfghijkl uHURN?q\r\x7f\x03".chars.map(key => "{key}")
+  keys = plain + arrows + idle_keys
+  var typed = List<Text>()
+  for (has_rules, has_escape, choice) in strokes {
+    if has_rules { typed.push("?") }
+    if has_escape { typed.push("\x1b") }
+    typed.push(keys[choice % keys.size])
+  }
+
+  expect still_lines(screen_after("1", ["llH", typed.join("")]))
+    == still_lines(screen_after("1", ["llH"] + typed))
+}
+
+test "Esc goes back to the trip, whichever key comes with it" {
+  run_as_written()
+  set_time_limit(120s)
+  (page, key) = (each("llq", "ll?", "llV"), "{Char(u8(each(0..128)))}")
+  expect still_lines(screen_after("1", [page, "\x1b{key}"]))
+    == still_lines(screen_after("1", ["ll", key]))
+}
+
+test "the arrows bounce, and function keys and mouse reports do nothing, even right after Esc" {
+  run_as_written()
+  escape = each("", "?\x1b")
+  expect still_lines(screen_after("1", ["l{escape}\x1b[C{escape}\x1bOD"]))
+    == still_lines(screen_after("1", ["lhf"]))
+  expect still_lines(screen_after("1", ["ll{escape}{each(idle_keys)}"]))
+    == still_lines(screen_after("1", ["ll"]))
+
+  // Nor is one taken for Esc.
+  expect screen_after("1", ["llq{idle_keys.join("")}"]) is some(text) and text.contains("Abandon")
+}
+
 test "every river that can come up at random gets built" {
   set_time_limit(120s)
   water = each(Water.all)
