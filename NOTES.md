@@ -1,6 +1,7 @@
 # Notes
 
 ## Open questions about the spec
+- **Is it enough that Esc is always a key of its own, unless it begins one of the terminal's codes?** An arrow is sent as Esc, `[` or `O`, and a letter, so the same three keys typed during a hint look just like it. We keep the arrows, and this is the one exception to rule 16. Esc and then `[` or `O` still goes back to the trip, but with a third key right behind them they may be read as one code. So may Esc, then `]`, `P` or `_`, and then the rest of a terminal's reply. The game uses none of those five keys.
 - **Should thick mist hide where a higher bounce would land?** Its circle reaches as far as her height, and a higher bounce goes one cell further, so the circle alone would break rule 5. We keep rule 5. At heights 1 to 3, she also clears the four cells that a higher bounce could land on, and they stay clear like any others.
 
 ## Rules that must always hold
@@ -19,6 +20,7 @@
 13. In either mist, a higher bounce clears all that a lower one would from the same cell.
 14. Hints aside, I'm never told only to undo while I could still win.
 15. While I'm on the route that V shows, following the hints wins within par.
+16. The same keys do the same things, whether I type them during a hint or after it.
 
 ## Other rules that a player would notice
 - The game goes by turns. Between keys she's drawn bouncing, but no stone wears and no log moves.
@@ -51,5 +53,6 @@
 - If a win's score is too long for its line, "Press Enter for the next river." becomes "Enter goes on."
 - Calm and brisk water have three islands, and wild water has four. Rougher water has fewer and weaker stones, on average.
 - The same river number and water always give the same river.
+- Esc and the next key count as two keys, however close together they come, so Alt with a key counts as Esc and that key. Function keys and mouse reports do nothing.
 - One q quits before a trip's first turn and after a win, and Ctrl-C always does.
 - The first q in a trip asks "Abandon this trip?", even on a terminal that's too small to play on. Enter or Esc then goes back to the trip, and not to the rules or the replay.

@@ -84,6 +84,6 @@ Before you're given a river, its round trip is played through the game's own rul
 - **The screen.** After each turn of generated trips, on the tested route and off it, in both mists, every cell of the map is compared with the trip, for its strength, lean, logs, mist, lit key and warning color. Examples cover the rest: that a key's letter hides neither a strength nor a lean, which cells have a sign or a current, the other colors, the words, the score and the animation.
 - **The mist.** That `--mist` chooses it, that the map is drawn in it during a bounce, in the replay and on the next river, and that the same keys give the same trip, hints and score in both. The code that plays a turn, finds a hint or scores a win is never told which mist you chose.
 - **Other terminals.** With 16 colors, nothing is drawn in its background's color, and each kind of key has its own, as does the hinted one. With none, a key that's hinted or would sink a stone still stands out.
-- **The keys.** That each asks for the right direction and height, that one q only brings up the question, and that undo, retry, the next river and the replay do what their keys say.
+- **The keys.** That each asks for the right direction and height, that one q only brings up the question, and that undo, retry, the next river and the replay do what their keys say. Generated runs of keys do the same whether they arrive apart or all together, as they do during a hint, and Esc is tried with every ASCII key behind it.
 - **Hints.** That a search usually settles a position, that the turn offered is the latest with a hint and H there names a key, that H after u searches just as the offer did, that there's no warning when none is due, how long an answer stays, its words and its highlight, and that a retry or a new river starts the count again. On small rivers, verdicts are also compared with trying everything. test/hints.stet and slow/hard_hint.stet time a hint after a thousand turns, and type ahead of it.
 - **The rivers.** That you start at home with a letter for every other place, the number of islands, that rougher water has fewer and weaker stones, and that a number keeps giving the same river. Generated rivers are also replayed on a separate model of the rules.

@@ -85,9 +85,9 @@ fn map_on_terminal(keys: Str, options: List<Text> = []) -> Glyphs {
   Glyphs(last_frame(), left: 1, top: 1)
 }
 
-// The screen goes when the program leaves the alternate one.
+// The picture would go when the program leaves the alternate screen, as it also does at Ctrl-Z.
 fn last_frame() -> tui.Frame {
-  (drawn, _) = Stdout.out.cut_bytes("\x1b[?1049l")
+  drawn = Stdout.out.replace("\x1b[?1049l", "")
   var pane = tui.Pane.new(80, 24, 0)
   _ = pane.push(drawn)
   pane.frame(0)
@@ -215,9 +215,11 @@ test "the same keys do the same things, whether they come together or apart" (
 test "Esc goes back to the trip, whichever key comes with it" {
   run_as_written()
   set_time_limit(120s)
-  (page, key) = (each("llq", "ll?", "llV"), "{Char(u8(each(0..128)))}")
-  expect still_lines(screen_after("1", [page, "\x1b{key}"]))
-    == still_lines(screen_after("1", ["ll", key]))
+  (page, key) = (each("q", "?", "V"), "{Char(u8(each(0..128)))}")
+
+  // She lands before the page opens, since a bounce isn't shown behind it.
+  expect still_lines(screen_after("1", ["l", page, "\x1b{key}"]))
+    == still_lines(screen_after("1", ["l", key]))
 }
 
 test "the arrows bounce, and function keys and mouse reports do nothing, even right after Esc" {

@@ -88,7 +88,14 @@ fn watch_screen(edit app: App) {
 
 fn way_back(edit app: App) {
   ui.label("Enter or Esc back to your trip   q quit", style: palette.muted)
-  if ui.is_pressed(:enter) or ui.is_pressed(:escape) { app.mode = :playing }
+  if ui.is_pressed(:enter) or is_escape_pressed() { app.mode = :playing }
+}
+
+// Esc with [ or O could begin an arrow. When it doesn't, it arrives as Alt, whatever the options.
+fn is_escape_pressed() -> Bool {
+  ui.is_pressed(:escape)
+    or ui.is_pressed(:char('['), mods: :alt)
+    or ui.is_pressed(:char('O'), mods: :alt)
 }
 
 fn board(edit game: Game, mist: Mist, advice_line: Str) {

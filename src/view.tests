@@ -24,7 +24,7 @@ fn Player.map(edit self) -> Glyphs { Glyphs(@frame(), left: 1, top: 1) }
 
 // Returns the screen after these keys.
 fn Player.press(edit self, keys: Str) -> Text {
-  @session.send_keys(keys)
+  @session.send_keys(keys, uses_alt: false)
   @screen()
 }
 
