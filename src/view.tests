@@ -124,6 +124,17 @@ test "undo takes back the news too" {
   expect player.press("hu") == first
 }
 
+test "after u or U, she's told to take letters only if she has some" {
+  var player = Player.new()
+  lines = player.press("llldhhlafjfwidakkgadju").lines().map(line => copy line.trim())
+  expect lines[grid.rows + 1..][..2]
+    == ["Get back to ⌂.", "The bag is empty. Get home on what's left!"]
+  expect player.press("uu")
+    .contains(each("Turn 18,", "Mail ✉  ", "Take a letter to every ✉, and get back to ⌂."))
+  screen = player.press("RllldhhlafjfwidakkgadjhHU")
+  expect screen.contains("Turn 21,") and screen.contains("Get back to ⌂.")
+}
+
 test "a win is scored against par" {
   // The logs repeat every five turns, so the tested route still wins after five waits.
   var player = Player.new()
