@@ -135,6 +135,22 @@ test "after u or U, she's told to take letters only if she has some" {
   expect screen.contains("Turn 21,") and screen.contains("Get back to ⌂.")
 }
 
+test "at every turn that she comes back to, she's told just what's left to do" (
+  number: u32,
+  water: Water,
+) {
+  set_time_limit(120s)
+  var player = Player.new(number, water)
+  _ = player.press(player.winning_keys())
+  while player.app.game.turns() > 0 {
+    // Her portrait, which is lower down, always has a mailbag.
+    words = player.press("u").lines()[..grid.rows + 3].join("\n").lower_ascii()
+    has_letters = not player.app.game.trip.letters.is_empty()
+    expect words.contains("get back to ⌂.")
+    for call_to_deliver in ["letter", "✉"] { expect words.contains(call_to_deliver) == has_letters }
+  }
+}
+
 test "a win is scored against par" {
   // The logs repeat every five turns, so the tested route still wins after five waits.
   var player = Player.new()
