@@ -40,6 +40,7 @@
 - She clears a circle whose radius is twice her height in thin mist, and her height in thick. Both are rounded alike, so the thick circle at height 4 is the thin one at height 2.
 - The mist is thin unless `--mist` says thick. The choice lasts until she quits, through undo, U, a retry, every next river and the replay.
 - Mist that has cleared stays clear, unless the turn is undone. The places that she's heading for show through it.
+- After u or U, the news is what's left to do, which is just "Get back to ⌂." if the bag is empty.
 - Undo has no limit, and a win says how often it was used. A retry starts that count again.
 - R and N throw a trip away without asking, since they need Shift. Neither can be undone.
 - A hint's count includes the key that it names. It's 1 whenever a key wins at once, and it falls each time that a hint is followed.

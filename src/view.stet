@@ -138,6 +138,8 @@ fn status_line(game: Game) {
 fn news(game: Game) -> Text {
   if game.news is some(latest) {
     latest.report()
+  } else if game.trip.letters.is_empty() {
+    "Get back to ⌂."
   } else {
     "Take a letter to every ✉, and get back to ⌂."
   }
