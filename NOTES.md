@@ -2,7 +2,6 @@
 
 ## Open questions about the spec
 - **Is it enough that Esc is always a key of its own, unless it begins one of the terminal's codes?** An arrow is sent as Esc, `[` or `O`, and a letter, so the same three keys typed during a hint look just like it. We keep the arrows, and this is the one exception to rule 16. Esc and then `[` or `O` still goes back to the trip, but with a third key right behind them they may be read as one code. So may Esc, then `]`, `P` or `_`, and then the rest of a terminal's reply. The game uses none of those five keys.
-- **Should thick mist hide where a higher bounce would land?** Its circle reaches as far as her height, and a higher bounce goes one cell further, so the circle alone would break rule 5. We keep rule 5. At heights 1 to 3, she also clears the four cells that a higher bounce could land on, and they stay clear like any others.
 
 ## Rules that must always hold
 1. My bounce is never more than one higher or lower than the last, and carries me exactly as many cells as it is high.
@@ -38,6 +37,7 @@
 - A log that's passing a standing stone isn't drawn while she or a key's letter is on that stone, as the cell has no room.
 - A log that's turned into an island or a bank is gone.
 - She clears a circle whose radius is twice her height in thin mist, and her height in thick. Both are rounded alike, so the thick circle at height 4 is the thin one at height 2.
+- In thick mist, at heights 1 to 3, she also clears the four cells that a higher bounce could land on, just outside her circle. They stay clear like any others.
 - The mist is thin unless `--mist` says thick. The choice lasts until she quits, through undo, U, a retry, every next river and the replay.
 - Mist that has cleared stays clear, unless the turn is undone. The places that she's heading for show through it.
 - After u or U, the news is what's left to do, which is just "Get back to ⌂." if the bag is empty.
@@ -49,8 +49,9 @@
 - A hint may rely on what the mist hides. It stays until the trip changes or starts afresh, and the game never volunteers one. H does nothing after a win, or on any other screen.
 - H answers within two seconds, even on a trip of a thousand turns, and keys typed meanwhile aren't lost. The same keys on the same river always give the same hints.
 - If H would name a key on the turn just before, that's the turn offered. Further back, the two seconds come first, and U goes to the latest win that was found in time. The line ends with "Or try u, then H." exactly if some later turn was neither ruled out nor searched as fully as H would search it.
-- The hinted key has a bright background that no other key has, on the map, on its pad and in the rules. It keeps its underline if it sinks a stone, and stands out with 16 colors and with none.
+- The hinted key has a bright background that no other key has, on the map, on its pad and in the rules. It keeps its underline if it sinks a stone, and stands out with 16 colors and with none. A hint of space lights nothing.
 - A win says how many hints were given, if any. Each answer counts as one, but H while its answer is showing doesn't. Undo gives none back, and a retry or a new river starts the count again.
+- A score doesn't say whether she watched V.
 - If a win's score is too long for its line, "Press Enter for the next river." becomes "Enter goes on."
 - Calm and brisk water have three islands, and wild water has four. Rougher water has fewer and weaker stones, on average.
 - The same river number and water always give the same river.
