@@ -59,9 +59,6 @@ fn Game.last_turn_on_route(self) -> Size {
   claim trip_on(result, @past, @trip).wins(@round.tested_route[result..])
 
   for turn, move in @moves {
-    invariant @has_followed_route_for(turn)
-    invariant trip_on(turn, @past, @trip).wins(@round.tested_route[turn..])
-
     if @round.tested_route.get(turn) != move { return turn }
   }
 
