@@ -26,7 +26,7 @@ fn time_hint(river: Int, water: Str, mist: Str, keys: Str, answer: Str, back_to:
   // These keys arrive while the next hint is being found.
   terminal.add("uH".bytes)
   _ = tasks.sleep(20ms)
-  terminal.add("UH".bytes)
+  terminal.add("q\x1bUH".bytes)
   wait_for(terminal, edit screen, "Hint: press")
   wait_for(terminal, edit screen, "Turn {back_to},")
   _ = take child
