@@ -44,7 +44,7 @@ The limit is 1,000,000 steps for a position, where a step tries one move or comp
 
 To find the turn to go back to, it first gives the turn just before a full search, and offers that turn if H would name a key there. All earlier turns share 12,000,000 steps, so that the answer comes within two seconds. If many hard turns use those up, U may go back further than it has to, and the line ends with **"Or try u, then H."** That means that some turn after the offered one was neither ruled out nor searched as fully as H would search it.
 
-It was tried on rivers 0 to 999 of each water, following part of the tested route and then straying, with H at every turn. The limit was reached by 262 of 89,675 hints (0.3%), on 24 of the 3,000 trips. A hint took about 2 ms on average, and the slowest took 1.2 s. slow/survey.stet repeats this.
+It was tried on rivers 0 to 999 of each water, following part of the tested route and then straying, with H at every turn. The limit was reached by 262 of 89,675 hints (0.3%), on 24 of the 3,000 trips. A hint took about 1 ms on average, and the slowest took 0.6 s. slow/survey.stet repeats this.
 
 ## What's proved
 Of the rules:
