@@ -77,11 +77,16 @@ test "however few the steps, a later turn with a hint is warned of, and is never
   limit = each(300, 3000)
   if round.start.is_won_by(moves) { return }
   if hint_after(round, moves, limit) is :lost(offer) | :unsettled(offer) {
-    expect hint_after(round, moves[..offer.turn], limit) is :way_home(_)
-    for turn in offer.turn + 1..moves.size {
-      if hint_after(round, moves[..turn], limit) is :way_home(_) {
-        expect offer.may_be_too_far and turn < moves.size - 1
+    var then = copy round.start
+    for turn, move in moves {
+      // With no past, a hint that names no key doesn't go on to look for an offer.
+      if turn >= offer.turn and find(then, [], [round.tested_route], 0, limit) is :way_home(_) {
+        expect turn == offer.turn or (offer.may_be_too_far and turn < moves.size - 1)
+      } else {
+        expect turn != offer.turn
       }
+
+      then.play(move)
     }
   }
 }
