@@ -16,11 +16,11 @@ fn hint_on(number: u32, water: Water, keys: Str) -> Hint {
 }
 
 test hint_on {
-  3, :wild, "khhllsawt"             => :lost(Offer { turn: 5, may_be_too_far: false })
-  3, :calm, "kllthdfhtsfdhg"        => :lost(Offer { turn: 13, may_be_too_far: false })
-  1, :calm, "lllw"                  => :lost(Offer { turn: 3, may_be_too_far: false })
-  1, :calm, "h"                     => :lost(Offer { turn: 0, may_be_too_far: false })
-  1, :calm, "llldhhlafjfwidakkgadj" => :way_home(wander.moves_of("j"))
+  3, :wild, "khhllsawt"       => :lost(Offer { turn: 5, may_be_too_far: false })
+  3, :calm, "kllthdfhtsfdhg"  => :lost(Offer { turn: 13, may_be_too_far: false })
+  1, :calm, "lllw"            => :lost(Offer { turn: 3, may_be_too_far: false })
+  1, :calm, "h"               => :lost(Offer { turn: 0, may_be_too_far: false })
+  1, :calm, wander.nearly_won => :way_home(wander.moves_of("j"))
 }
 
 test "before the first turn, the count is at most par, however short the search" (
@@ -93,7 +93,7 @@ test "however few the steps, a later turn with a hint is warned of, and is never
 
 test "turns that are too hard to settle don't hide a later one that's easy" {
   round = Round.new(1, :calm)
-  moves = wander.moves_of("llldhhlafjfwidakkgadjw")
+  moves = wander.moves_of("{wander.nearly_won}w")
   expect hint_after(round, moves[..5], 64) is :unsettled(_)
   expect hint_after(round, moves, 64) == :lost(Offer { turn: 21 })
 }

@@ -5,6 +5,7 @@ import unix { FakeTerminal }
 import extra/tui
 import ./glyphs { Glyphs, backdrop }
 import ./grid { Spot }
+import ./play/player { advice_row, keys_row, map_top }
 import ./wander
 
 with Env = FakeEnv.new(),
@@ -82,7 +83,7 @@ fn map_on_terminal(keys: Str, options: List<Text> = []) -> Glyphs {
   Stdin.after(1s, keys)
   Stdin.after(2s, "qq")
   expect main() == 0
-  Glyphs(last_frame(), left: 1, top: 1)
+  Glyphs(last_frame(), left: 1, top: map_top)
 }
 
 // The picture would go when the program leaves the alternate screen, as it also does at Ctrl-Z.
@@ -181,7 +182,7 @@ test "Ctrl-C quits right after Esc" {
 // Leaves out the pads, since the picture beside them moves with the clock.
 fn still_lines(screen: Text?) -> List<Text>? {
   lines = (try screen).lines().map(line => copy line)
-  lines[..grid.rows + 3] + lines[23..]
+  lines[..=advice_row] + lines[keys_row..]
 }
 
 const arrows: List<Text> = ["\x1b[A", "\x1b[B", "\x1b[C", "\x1b[D", "\x1bOA", "\x1bOC"]

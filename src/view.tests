@@ -1,41 +1,8 @@
-import ./glyphs { Glyphs }
+import ./glyphs
 import ./grid { Spot }
+import ./play/player { Player, advice_on, advice_row, keys_row, news_row, status_row }
 import ./round { Round, Water }
-import ./wander
-
-// The game on a screen with no terminal.
-type Player { app: App, session: ui.Session }
-
-fn Player.new(number: u32 = 1, water: Water = :calm, mist: Mist = :thin) -> Player {
-  Player {
-    app: App { game: Game.new(Round.new(number, water)), mist },
-    session: ui.Session.new((80, 24)),
-  }
-}
-
-fn Player.frame(edit self) -> tui.Frame {
-  @session.render((edit provider) => with ui.View = edit provider { show(edit @app) })
-}
-
-fn Player.screen(edit self) -> Text { @frame().text() }
-
-// The map is inside a margin, and below the status line.
-fn Player.map(edit self) -> Glyphs { Glyphs(@frame(), left: 1, top: 1) }
-
-// Returns the screen after these keys.
-fn Player.press(edit self, keys: Str) -> Text {
-  @session.send_keys(keys, uses_alt: false)
-  @screen()
-}
-
-fn Player.winning_keys(self) -> Text {
-  @app.game.round.tested_route
-    .map(move => match move {
-      :bounce(chosen) => "{keypad.key_for(chosen)}"
-      :wait => " "
-    })
-    .join("")
-}
+import ./wander { nearly_won, quick_win }
 
 test "the first screen has the river, the mail and the keys, and nothing is cut off" {
   var player = Player.new()
@@ -126,12 +93,11 @@ test "undo takes back the news too" {
 
 test "after u or U, she's told to take letters only if she has some" {
   var player = Player.new()
-  lines = player.press("llldhhlafjfwidakkgadju").lines().map(line => copy line.trim())
-  expect lines[grid.rows + 1..][..2]
-    == ["Get back to ⌂.", "The bag is empty. Get home on what's left!"]
+  expect player.advice_after("{nearly_won}u") == "The bag is empty. Get home on what's left!"
+  expect player.line(news_row) == "Get back to ⌂."
   expect player.press("uu")
     .contains(each("Turn 18,", "Mail ✉  ", "Take a letter to every ✉, and get back to ⌂."))
-  screen = player.press("RllldhhlafjfwidakkgadjhHU")
+  screen = player.press("R{nearly_won}hHU")
   expect screen.contains("Turn 21,") and screen.contains("Get back to ⌂.")
 }
 
@@ -144,7 +110,7 @@ test "at every turn that she comes back to, she's told just what's left to do" (
   _ = player.press(player.winning_keys())
   while player.app.game.turns() > 0 {
     // Her portrait, which is lower down, always has a mailbag.
-    words = player.press("u").lines()[..grid.rows + 3].join("\n").lower_ascii()
+    words = player.press("u").lines()[..=advice_row].join("\n").lower_ascii()
     has_letters = not player.app.game.trip.letters.is_empty()
     expect words.contains("get back to ⌂.")
     for call_to_deliver in ["letter", "✉"] { expect words.contains(call_to_deliver) == has_letters }
@@ -191,16 +157,6 @@ test "the first river follows the last" {
   expect player.press("N").contains("calm river 0")
 }
 
-// Returns the screen after this much time, with every timer given its turn.
-fn Player.watch(edit self, time: Duration) -> Text {
-  for _ in 0..time.ms() / time_per_cell.ms() {
-    @session.advance(time_per_cell)
-    _ = @screen()
-  }
-
-  @screen()
-}
-
 test "she's seen in the air before the stone takes her weight" {
   var player = Player.new()
   expect player.press("l").contains(" @  4 ")
@@ -216,7 +172,8 @@ test "while she's in the air, the stone that she left is still worn" {
 test "she keeps bouncing on an island, and swims after a splash" {
   var player = Player.new()
   expect player.press("llld").contains("A letter for Alder Isle")
-  expect player.watch(150ms) != player.watch(500ms)
+  player.let_her_land()
+  expect player.screen() != player.watch(500ms)
   expect player.press("Rh").contains("° ✉ °")
 }
 
@@ -333,70 +290,14 @@ test "no run of keys cuts off any text" (number: u32, water: Water, choices: Lis
   }
 }
 
-// Works out which key lands on a spot from the pads in README.md, and not from the game's tables.
-fn key_that_reaches(from: bounce.Landing, spot: Spot) -> Char? {
-  for (keys, lift) in [("wasd", -1), ("tfgh", 0), ("ijkl", 1)] {
-    height = from.height + lift
-    if height is not 1..=4 { continue }
-    offsets = [(0, -height), (-height, 0), (0, height), (height, 0)]
-    index = offsets.find((spot.x - from.spot.x, spot.y - from.spot.y)) else continue
-    return Char(keys[index])
-  }
-
-  none
-}
-
-// Compares every cell on the screen with the trip.
-fn Player.expect_true_map(edit self) {
-  map = @map()
-  now = @app.game.trip
-  for spot in grid.all_spots() {
-    (tile, has_log) = (now.river.tile(spot), now.river.logs.has(spot))
-    text = map.text(spot)
-    expect text.contains("@") == (spot == now.carrier.spot)
-    if not now.has_seen(spot, @app.mist) {
-      expect text == "░░░" or (tile is :land(_) and text is " ✉ " | " ⌂ ")
-    } else {
-      digits = text.chars.filter_map(symbol => symbol.to_digit(10)).map(digit => Int(digit))
-      expect digits == if tile is :stone(stone) { [Int(stone.strength)] } else { [] }
-      expect text.contains("║") == has_log or tile is :stone(_)
-      expect text.chars.filter(symbol => symbol is '<' | '>' | '↙' | '↘') == match tile {
-        :stone(stone) if now.river.is_in_way_of_logs(spot) => if stone.lean is :left {
-          ['<']
-        } else {
-          ['>']
-        }
-        :sunken(:left) => ['↙']
-        :sunken(:right) => ['↘']
-        else => []
-      }
-
-      expect not text.contains("░")
-    }
-
-    can_land = now.status is :underway and (has_log or tile is :land(_) | :stone(_))
-    lit = map.cell(spot).first_where(glyph => glyph.symbol is 'a'..='z')
-    expect lit?.symbol == if can_land { key_that_reaches(now.carrier, spot) } else { none }
-    if lit is some(key) {
-      will_sink = tile is :stone(stone) and spot.steps_to(now.carrier.spot) > stone.strength
-      is_hinted =
-        @app.game.hinted_move() is some(:bounce(chosen)) and keypad.key_for(chosen) == key.symbol
-      warning = if is_hinted { palette.hinted(palette.sinking_key) } else { palette.sinking_key }
-      expect (key.style == warning) == will_sink and key.style.underline == will_sink
-      expect key.style.reverse == is_hinted
-      expect map.cell(spot)[if text.starts_with("<") { 2 } else { 0 }] == key
-    }
-  }
-}
-
 test "the map and the status line are true after every turn of a trip" (number: u32, water: Water) {
   set_time_limit(120s)
   var player = Player.new(number, water, each(Mist.all))
   player.expect_true_map()
   keys = player.winning_keys().char_list()
   for index, key in keys {
-    _ = player.press("{key}")
-    status = copy player.watch(150ms).lines()[0]
+    player.press_and_land("{key}")
+    status = player.line(status_row)
     now = player.app.game.trip
     expect status.contains("Height {now.carrier.height}   Turn {index + 1}, par {keys.size}")
     expect status.count("✉") == now.letters.size
@@ -415,8 +316,7 @@ test "the map is true wherever she wanders" (number: u32, water: Water, choices:
     map = player.map()
     lit = grid.all_spots()
       .filter_map(spot => map.text(spot).chars.first_where(symbol => symbol is 'a'..='z'))
-    _ = player.press(if lit.is_empty() { "u" } else { "{lit[choice % lit.size]}" })
-    _ = player.watch(150ms)
+    player.press_and_land(if lit.is_empty() { "u" } else { "{lit[choice % lit.size]}" })
     player.expect_true_map()
   }
 }
@@ -463,7 +363,7 @@ test "a stone keeps showing its lean while a log is still on its way down a dive
   below = Spot { x: 7, y: 11 }
   var player = Player.new(30)
   expect player.press("ttklh").contains("turns the current")
-  _ = player.watch(150ms)
+  player.let_her_land()
   expect player.app.game.trip.river.logs.has(Spot { x: 7, y: 10 })
   expect player.map().text(below).chars.any(symbol => symbol is '<' | '>')
 }
@@ -471,47 +371,29 @@ test "a stone keeps showing its lean while a log is still on its way down a dive
 test "she hides neither the log nor the lean of the stone that's beneath her" {
   (keys, text) = each(("llkd", "║@║"), ("tgllhw", "@1>"))
   var player = Player.new()
-  _ = player.press(keys)
-  _ = player.watch(150ms)
+  player.press_and_land(keys)
   expect player.map().text(player.app.game.trip.carrier.spot) == text
-}
-
-// Returns the advice line after these keys.
-fn Player.advice_after(edit self, keys: Str) -> Text { @press(keys).lines()[grid.rows + 2].trim() }
-
-// Presses H, and reads the key and the count off the screen.
-fn Player.ask(edit self) -> (Text, Int)? {
-  line = @advice_after("H")
-  ["Hint:", "press", key, "You", "can", "be", "home", "in", number, noun] =
-    line.words().list() else return none
-  expect noun == if number == "1" { "turn." } else { "turns." }
-  (if key == "space." { " " } else { key.trim_suffix(".") }, try number.to_int())
 }
 
 test "a hint names the one lit key that doesn't lose, and takes no turn" {
   var player = Player.new(3, :wild)
-  _ = player.press("khhll")
-  before = player.watch(200ms)
+  player.press_and_land("khhll")
+  before = player.screen()
   mine = player.app.game.trip
   expect player.ask() is some(("d", count)) and count >= 20
   expect player.app.game.trip == mine and before.contains(each("Turn 5,", "d sinks it"))
   for row, line in player.screen().lines() {
-    expect (line == before.lines()[row]) == (row != grid.rows + 2)
+    expect (line == before.lines()[row]) == (row != advice_row)
   }
 }
 
-fn advice_on(number: u32, water: Water, keys: Str) -> Text {
-  var player = Player.new(number, water)
-  player.advice_after(keys)
-}
-
 test advice_on {
-  3, :wild, "khhllsawt"               => ""
-  3, :wild, "khhllsawtH"              => "This trip can't be won. Press U to go back to turn 5."
-  3, :calm, "kllthdfhtsfdhgH"         => "This trip can't be won. Press U to go back to turn 13."
-  3695, :wild, "lhH"                  => "This trip can't be won. Press U to go back to turn 1."
-  1, :calm, "lllwH"                   => "This trip can't be won. Press U to go back to turn 3."
-  1, :calm, "llldhhlafjfwidakkgadjHH" => "Hint: press j. You can be home in 1 turn."
+  3, :wild, "khhllsawt"       => ""
+  3, :wild, "khhllsawtH"      => "This trip can't be won. Press U to go back to turn 5."
+  3, :calm, "kllthdfhtsfdhgH" => "This trip can't be won. Press U to go back to turn 13."
+  3695, :wild, "lhH"          => "This trip can't be won. Press U to go back to turn 1."
+  1, :calm, "lllwH"           => "This trip can't be won. Press U to go back to turn 3."
+  1, :calm, "{nearly_won}HH"  => "Hint: press j. You can be home in 1 turn."
 }
 
 test "with only water in reach, she's told that she can wait if she's on a bank" {
@@ -530,25 +412,6 @@ test hint_text {
   :way_home([:wait, :wait])                      => "Hint: press space. You can be home in 2 turns."
   :unsettled(Offer { turn: 5 })                  => "No way home found. Press U to go back to turn 5."
   :lost(Offer { turn: 5, may_be_too_far: true }) => "This trip can't be won. Press U to go back to turn 5. Or try u, then H."
-}
-
-// Returns those on the map, and then those on the pads.
-fn Player.letters_that_stand_out(edit self) -> List<Text> {
-  runs = @frame().runs().flat_map(line => line.filter(run => run.style.reverse))
-  runs.filter(run => run.text.size == 1).map(run => copy run.text)
-}
-
-fn Player.follow_hints_to_a_win(edit self, most_turns: Int) {
-  var promised = most_turns
-  while @app.game.trip.status is not :won {
-    (key, count) = @ask() else panic("no key was named")
-    expect 1 <= count <= promised
-    promised = count - 1
-    _ = @watch(150ms)
-    @expect_true_map()
-    expect @letters_that_stand_out() == if key == " " { [] } else { [key, key] }
-    _ = @press(key)
-  }
 }
 
 test "following the hints wins, with a count that falls from at most par" (
@@ -620,7 +483,7 @@ test "H does nothing after a win, or on any other screen" {
 test "the bottom line has H, and fits the smallest terminal" {
   var player = Player.new()
   player.session.resize((78, 24))
-  expect player.screen().lines()[23].contains(each("space wait", "H hint", "q quit"))
+  expect player.line(keys_row).contains(each("space wait", "H hint", "q quit"))
 }
 
 test "U is the same as u that many times, and H then names a key" {
@@ -664,7 +527,6 @@ test "wherever she strays, H and U get her home" (number: u32, water: Water, cho
 }
 
 test "a win owns up to each answer, which only a retry takes back" {
-  win = "llldhhlafjfwidakkgadj"
   (number, water, keys, words) = each(
     (
       u32(3),
@@ -672,11 +534,11 @@ test "a win owns up to each answer, which only a retry takes back" {
       "khhllsawtHUddlhtfiafsjkgdtiajfa",
       "3 under par, with 4 undos and 1 hint.",
     ),
-    (u32(1), Water.calm, "{win}HHj", "4 under par, with 0 undos and 1 hint."),
-    (u32(1), Water.calm, "{win}HHjH", "4 under par, with 0 undos and 1 hint."),
-    (u32(1), Water.calm, "HdH?\rH{win}j", "4 under par, with 0 undos and 1 hint."),
-    (u32(1), Water.calm, "HlHuH{win}j", "4 under par, with 1 undo and 3 hints."),
-    (u32(1), Water.calm, "HlHR{win}j", "4 under par, with 0 undos."),
+    (u32(1), Water.calm, "{nearly_won}HHj", "4 under par, with 0 undos and 1 hint."),
+    (u32(1), Water.calm, "{nearly_won}HHjH", "4 under par, with 0 undos and 1 hint."),
+    (u32(1), Water.calm, "HdH?\rH{quick_win}", "4 under par, with 0 undos and 1 hint."),
+    (u32(1), Water.calm, "HlHuH{quick_win}", "4 under par, with 1 undo and 3 hints."),
+    (u32(1), Water.calm, "HlHR{quick_win}", "4 under par, with 0 undos."),
   )
   expect advice_on(number, water, keys) == "{words} Press Enter for the next river."
 }
@@ -694,8 +556,7 @@ test "a score in the thousands still fits" {
 
 test "a hinted key keeps its warning, on the map and on its pad" {
   var player = Player.new(3, :wild, each(Mist.all))
-  _ = player.press("khhll")
-  _ = player.watch(150ms)
+  player.press_and_land("khhll")
   expect player.letters_that_stand_out().is_empty()
   _ = player.press("H")
   warning = tui.Run { text: "d", style: palette.hinted(palette.sinking_key) }
@@ -743,20 +604,11 @@ test "a position that's too hard to settle offers one that isn't" {
   player.follow_hints_to_a_win(Int.max_value())
 }
 
-// Returns the map once the last of these keys has landed.
-fn Player.map_after(edit self, keys: Str) -> List<List<tui.Run>> {
-  _ = @press(keys)
-  _ = @watch(150ms)
-  @frame().runs()[1..=grid.rows]
-}
-
-fn Player.cell(edit self, x: grid.Column, y: grid.Row) -> Text { @map().text(Spot { x, y }) }
-
 const misty = "░░░"
 
 test "thick mist clears only as far as her height" {
   var player = Player.new(mist: :thick)
-  _ = player.map_after("lll")
+  player.press_and_land("lll")
   expect player.cell(10, 8).contains("@") and player.screen().contains("Height 4")
   expect player.cell(12, 11).contains("2")
   for (x, y) in [(14, 8), (13, 11)] { expect player.cell(x, y) is "   " | " ~ " | " ¦ " }
@@ -766,14 +618,14 @@ test "thick mist clears only as far as her height" {
 test "thick mist hides nothing that a higher bounce could land on, and that stays clear" {
   var player = Player.new(mist: :thick)
   expect player.cell(3, 8) == "l4 " and player.cell(3, 7) == misty and player.cell(4, 8) == misty
-  _ = player.map_after("k")
+  player.press_and_land("k")
   expect player.cell(3, 8) == " 4 "
 }
 
 test "thick mist stays clear until the turn is undone, and is as thick after a retry" {
   var player = Player.new(mist: :thick)
   scouted = player.map_after("lll")
-  _ = player.map_after("dhhl")
+  player.press_and_land("dhhl")
   expect player.cell(12, 11).contains("2")
   expect player.cell(14, 11).contains("4") and player.cell(17, 10).contains("4")
   expect player.cell(11, 14) == misty and player.cell(11, 1) == " ✉ "
@@ -797,11 +649,11 @@ test "the replay has the player's mist" {
 
 test "the next river has the same mist" {
   var player = Player.new(mist: :thick)
-  expect player.advice_after("llldhhlafjfwidakkgadjj")
+  expect player.advice_after(quick_win)
     == "4 under par, with 0 undos. Press Enter for the next river."
   screen = player.press(each("\r", "N"))
   expect screen.contains("brisk river 2") and screen.contains("par 39")
-  _ = player.map_after("lkdlhhi")
+  player.press_and_land("lkdlhhi")
   expect player.cell(14, 7).contains("@") and player.screen().contains("Height 4")
   expect player.cell(18, 7) != misty and player.cell(19, 7) == misty and player.cell(14, 2) == misty
 }
@@ -809,7 +661,7 @@ test "the next river has the same mist" {
 test "a hint is the same in thick mist, and clears none of it" {
   mist = each(Mist.all)
   var player = Player.new(3, :wild, mist)
-  _ = player.map_after("khhll")
+  player.press_and_land("khhll")
   expect player.advice_after("H") == "Hint: press d. You can be home in 22 turns."
   expect (player.cell(18, 10) == misty) == (mist is :thick)
 }
@@ -825,10 +677,11 @@ test "the same keys give the same game in either mist, and only the map differs"
   keys = "wasdtfghijkl uuuHHHUUURNV?\r\r".char_list()
   opening: List<Text> = [route[..choices[0] % (route.size + 1)]]
   for typed in opening + choices[1..].map(choice => "{keys[choice % keys.size]}") {
-    _ = (thin.map_after(typed), thick.map_after(typed))
+    thin.press_and_land(typed)
+    thick.press_and_land(typed)
     expect thick.app == App { ..thin.app, mist: :thick }
     (thin_lines, thick_lines) = (thin.frame().runs(), thick.frame().runs())
-    expect thin_lines[0] == thick_lines[0]
-    expect thin_lines[grid.rows + 1..] == thick_lines[grid.rows + 1..]
+    expect thin_lines[status_row] == thick_lines[status_row]
+    expect thin_lines[news_row..] == thick_lines[news_row..]
   }
 }

@@ -4,6 +4,12 @@ import ./outcome
 import ./round { Round }
 import ./trip { Move, Trip }
 
+// On calm river 1, these keys deliver every letter, and leave her one bounce from home.
+pub const nearly_won = "llldhhlafjfwidakkgadj"
+
+// These win calm river 1 in 22 turns, which is 4 under par.
+pub const quick_win = "{nearly_won}j"
+
 // On calm river 3284, many of these turns are too hard to settle.
 pub const long_trip = "tllhhlhhfffgswwjhffwftidksksiwglttwgkittggttasghhgfhjgwgklflddatgji"
 
