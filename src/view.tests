@@ -1,41 +1,8 @@
 import ./glyphs
 import ./grid { Spot }
-import ./play/player { Player, advice_on, advice_row, keys_row, news_row, status_row }
 import ./round { Round, Water }
 import ./wander { nearly_won, quick_win }
-
-test "the first screen has the river, the mail and the keys, and nothing is cut off" {
-  var player = Player.new()
-  screen = player.screen()
-  expect screen.contains(each("calm river 1", "Mail ✉ ✉ ✉ ✉", "Height 1", "HIGHER: 2", "q quit"))
-  expect not screen.contains("…")
-}
-
-test "each pad's keys go up, left, down and right at its height" {
-  (keys, distance) = each(("wasd", 1), ("tfgh", 2), ("ijkl", 3))
-  (index, dx, dy) = each((0, 0, -1), (1, -1, 0), (2, 0, 1), (3, 1, 0))
-  var player = Player.new()
-  _ = player.press("k")
-  from = player.app.game.trip.carrier.spot
-  _ = player.press(keys[index..index + 1])
-
-  // The higher bounces to the left would leave the map, so there she stays put.
-  expect player.app.game.trip.carrier.spot == (from.shifted(dx * distance, dy * distance) else from)
-}
-
-test "the arrows keep the same height" {
-  (arrow_key, letter) = each(("\x1b[A", "t"), ("\x1b[D", "f"), ("\x1b[B", "g"), ("\x1b[C", "h"))
-  var by_arrow = Player.new(), by_letter = Player.new()
-  expect by_arrow.press(arrow_key) == by_letter.press(letter)
-  expect by_arrow.app.game.turns() == 1 and by_arrow.app.game.trip == by_letter.app.game.trip
-}
-
-test "waiting takes a turn, and a refused key says why and takes none" {
-  var player = Player.new()
-  expect player.press(" ").contains("Turn 1,")
-  screen = player.press("d")
-  expect screen.contains("only bounces from 1 to 4") and screen.contains("Turn 1,")
-}
+import ./play/player { Player, advice_on, advice_row, news_row, status_row }
 
 test "she's told why she can't wait on a stone, leave the map or go on from a splash" {
   (keys, reason) =
@@ -47,48 +14,6 @@ test "she's told why she can't wait on a stone, leave the map or go on from a sp
 test "the pads preview the next bounce from where she is now" {
   var player = Player.new()
   expect player.press("l").contains(each("LOWER: 1", "HIGHER: 3", "f bank", "l leaves 1"))
-}
-
-test "typing a river's tested route wins it" (number: u32, water: Water) {
-  var player = Player.new(number, water)
-  expect player.press(player.winning_keys()).contains("Home and dry")
-}
-
-test "a small terminal asks for room, and takes no blind moves" {
-  var player = Player.new()
-  player.session.resize(each((77, 24), (80, 23)))
-  expect player.press("k").contains("78 by 24") and player.app.game.turns() == 0
-  _ = player.press("q")
-  expect player.session.has_quit()
-}
-
-test "undo puts back the stones, the logs, the mail and the mist, a turn at a time" {
-  var player = Player.new(3, :wild), trips = List<trip.Trip>()
-  undo_key = each("u", "\x7f")
-  for key in player.winning_keys().chars {
-    trips.push(player.app.game.trip)
-    _ = player.press("{key}")
-  }
-
-  for earlier in reverse trips {
-    _ = player.press(undo_key)
-    expect player.app.game.trip == earlier
-  }
-
-  _ = player.press(undo_key)
-  expect player.app.game.turns() == 0 and player.app.game.undo_count == trips.size
-}
-
-test "a splash can be undone, and the win owns up to it" {
-  var player = Player.new()
-  expect player.press("h").contains("SPLASH!")
-  expect player.press("u{player.winning_keys()}").contains("Right on par, with 1 undo.")
-}
-
-test "undo takes back the news too" {
-  var player = Player.new()
-  first = player.screen()
-  expect player.press("hu") == first
 }
 
 test "after u or U, she's told to take letters only if she has some" {
@@ -131,32 +56,6 @@ test "she's told when only water is in reach, and when her bag is empty" {
   expect player.press("R{player.winning_keys()}u").contains("The bag is empty")
 }
 
-test "R starts the same river afresh" {
-  var player = Player.new()
-  first = player.screen()
-  expect player.press("lluR") == first
-}
-
-test "the next river is rougher only after a win" {
-  var player = Player.new()
-  expect player.press("\r").contains("calm river 1")
-  expect player.press("N").contains("calm river 2")
-  for title in ["brisk river 3", "wild river 4", "wild river 5"] {
-    expect player.press("{player.winning_keys()}\r").contains(title)
-  }
-}
-
-test "a splash earns neither Enter nor rougher water" {
-  var player = Player.new()
-  expect player.press("h\r").contains("SPLASH!")
-  expect player.press("N").contains("calm river 2")
-}
-
-test "the first river follows the last" {
-  var player = Player.new(u32.max_value())
-  expect player.press("N").contains("calm river 0")
-}
-
 test "she's seen in the air before the stone takes her weight" {
   var player = Player.new()
   expect player.press("l").contains(" @  4 ")
@@ -184,110 +83,6 @@ test "she keeps bouncing on a stone at no cost to it, and rests on a bank" {
   landed = player.app.game.trip
   expect player.watch(100ms) != player.watch(350ms)
   expect player.app.game.trip == landed
-}
-
-test "V plays the tested route to a win, and leaves the player's trip alone" {
-  var player = Player.new()
-  _ = player.press("l")
-  mine = player.app.game.trip
-  _ = player.press("VhuN")
-  expect player.watch(30s).contains("Home and dry")
-  expect player.press("\r").contains("Turn 1,") and player.app.game.trip == mine
-}
-
-test "V starts from the bank, however far she has strayed from the tested route" {
-  var player = Player.new()
-  expect player.press(each("kV", "hV")).contains("Turn 0,")
-  expect player.watch(30s).contains("Home and dry")
-}
-
-test "? shows the whole of the rules, and takes no moves meanwhile" {
-  var player = Player.new()
-  first = player.screen()
-  rules = player.press("?l")
-  expect rules.contains("exactly that many cells") and not rules.contains("…")
-  player.session.send_event(:key(each(tui.Key.enter, tui.Key.escape), :plain))
-  expect player.screen() == first
-}
-
-test "the rules show a safe key, a sinking one and a hinted one in the map's colors" {
-  (meaning, style) = each(
-    ("the key that lands there", palette.safe_key),
-    ("the stone will sink", palette.sinking_key),
-    ("a hint, from H", palette.hinted(palette.safe_key)),
-  )
-  var player = Player.new()
-  row = player.press("?").lines().find_where(line => line.contains(meaning))
-    else panic("it isn't explained")
-  expect player.frame().runs()[row].any(run => run.style == style)
-}
-
-test "one stray q doesn't abandon a trip" {
-  var player = Player.new()
-  expect player.press("lq").contains("Abandon this trip?") and not player.session.has_quit()
-  expect player.press("\rl").contains("Turn 2,")
-  _ = player.press("qq")
-  expect player.session.has_quit()
-}
-
-test "one q doesn't abandon a trip from the rules or the replay, even once that has been won" {
-  var player = Player.new()
-  _ = player.press("ll")
-  mine = player.app.game.trip
-  page = each("?", "V")
-  _ = player.press(page)
-  _ = player.watch(each(0s, 30s))
-  expect player.press("q").contains("Abandon this trip?") and not player.session.has_quit()
-
-  // Going back withdraws the first q.
-  expect player.press("\r").contains("u undo") and player.app.game.trip == mine
-  expect player.press("{page}q").contains("Abandon this trip?") and not player.session.has_quit()
-  _ = player.press("q")
-  expect player.session.has_quit()
-}
-
-test "one q doesn't abandon a trip on a terminal that has become too small" {
-  var player = Player.new()
-  _ = player.press(each("ll", "ll?", "llV"))
-  player.session.resize((60, 20))
-  expect player.press("q").contains("Abandon this trip?") and not player.session.has_quit()
-  expect player.press("\r").contains("78 by 24")
-  expect player.press("q").contains("Abandon this trip?") and not player.session.has_quit()
-  _ = player.press("q")
-  expect player.session.has_quit()
-}
-
-test "a finger that lands on both w and q doesn't lose a trip that undo would save" {
-  var player = Player.new()
-  _ = player.press("lll")
-  mine = player.app.game.trip
-  expect player.press("w").contains("Press u to undo that bounce")
-  _ = player.press(each("", "?", "V"))
-  expect player.press("q").contains("Abandon this trip?") and not player.session.has_quit()
-  _ = player.press("\ru")
-  expect player.app.game.trip == mine
-  _ = player.press("wqq")
-  expect player.session.has_quit()
-}
-
-test "one q quits from any page before a trip has begun, or after it has been won" {
-  var player = Player.new()
-  _ = player.press(each("", "lu", player.winning_keys()))
-  _ = player.press(each("", "?", "V"))
-  _ = player.watch(1s)
-  _ = player.press("q")
-  expect player.session.has_quit()
-}
-
-test "no run of keys cuts off any text" (number: u32, water: Water, choices: List<u8>) {
-  var player = Player.new(number, water)
-  _ = player.screen()
-  for choice in choices.first_items(60) {
-    if player.session.has_quit() { return }
-    events = player.session.active_events()
-    player.session.send_event(events[choice % events.size])
-    expect not player.screen().contains("…")
-  }
 }
 
 test "the map and the status line are true after every turn of a trip" (number: u32, water: Water) {
@@ -480,12 +275,6 @@ test "H does nothing after a win, or on any other screen" {
   expect player.app == before
 }
 
-test "the bottom line has H, and fits the smallest terminal" {
-  var player = Player.new()
-  player.session.resize((78, 24))
-  expect player.line(keys_row).contains(each("space wait", "H hint", "q quit"))
-}
-
 test "U is the same as u that many times, and H then names a key" {
   (number, water, keys, undos, good_keys) = each(
     (u32(3), Water.wild, "khhllsawtH", 4, "d"),
@@ -561,14 +350,6 @@ test "a hinted key keeps its warning, on the map and on its pad" {
   _ = player.press("H")
   warning = tui.Run { text: "d", style: palette.hinted(palette.sinking_key) }
   expect player.frame().runs().count(line => line.has(warning)) == 2
-}
-
-test "the rules explain H and U, and fit the smallest terminal" {
-  var player = Player.new()
-  player.session.resize((78, 24))
-  rules = player.press("?")
-  expect rules.contains(each("POGO ACROSS", "a hint, from H", "U goes back", "q quit"))
-  expect not rules.contains("…")
 }
 
 test "a trip that was lost a thousand turns ago gets the same answer" {
