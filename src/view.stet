@@ -14,7 +14,7 @@ import ./portrait
 import ./trip { Mist, Trip }
 
 pub const time_per_cell = 50ms
-const time_per_demo_turn = 700ms
+pub const time_per_demo_turn = 700ms
 const pad_rows = 4
 const quit_question = "Abandon this trip? Press q again to quit."
 
