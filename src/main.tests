@@ -235,6 +235,12 @@ test "the arrows bounce, and function keys and mouse reports do nothing, even ri
   expect screen_after("1", ["llq{idle_keys.join("")}"]) is some(text) and text.contains("Abandon")
 }
 
+test "a paste does nothing on the terminal either" {
+  run_as_written()
+  expect still_lines(screen_after("1", ["ll", "\x1b[200~lluR\x1b[201~"]))
+    == still_lines(screen_after("1", ["ll"]))
+}
+
 test "every river that can come up at random gets built" {
   set_time_limit(120s)
   water = each(Water.all)

@@ -1,6 +1,7 @@
 // The keys that bounce, wait, undo, retry and go to the next river.
 import ../round { Water }
 import ../trip
+import ../wander { quick_win }
 import ./player { Player }
 
 test "each pad's keys go up, left, down and right at its height" {
@@ -32,6 +33,12 @@ test "waiting takes a turn, and a refused key says why and takes none" {
 test "typing a river's tested route wins it" (number: u32, water: Water) {
   var player = Player.new(number, water)
   expect player.press(player.winning_keys()).contains("Home and dry")
+}
+
+test "a paste does nothing" {
+  var player = Player.new()
+  before = player.press("ll")
+  expect player.press("\x1b[200~lluR\x1b[201~") == before and before.contains("Turn 2,")
 }
 
 test "undo puts back the stones, the logs, the mail and the mist, a turn at a time" {
@@ -82,6 +89,17 @@ test "a splash earns neither Enter nor rougher water" {
   var player = Player.new()
   expect player.press("h\r").contains("SPLASH!")
   expect player.press("N").contains("calm river 2")
+}
+
+test "a win that's undone earns nothing until it's won again" {
+  (key, title, words) = each(
+    ("\r", "calm river 1", "Turn 21,"),
+    ("N", "calm river 2", "Turn 0,"),
+    ("j", "calm river 1", "4 under par, with 1 undo. Press Enter for the next river."),
+  )
+  var player = Player.new()
+  screen = player.press("{quick_win}u{key}")
+  expect screen.contains(title) and screen.contains(words)
 }
 
 test "the first river follows the last" {

@@ -3,6 +3,17 @@ import ../round { Water }
 import ../wander { nearly_won, quick_win }
 import ./player { Player, advice_on, advice_row, news_row }
 
+test "the news tells of a wait, a bank and a log" {
+  (keys, news) = each(
+    (" ", "You lean on the stick and watch the logs go by."),
+    ("k", "You're on the home bank, where you can stop and wait."),
+    ("llkd", "Tok! A log rolls under you, and drifts on."),
+  )
+  var player = Player.new()
+  _ = player.press(keys)
+  expect player.line(news_row) == news
+}
+
 test "she's told why she can't wait on a stone, leave the map or go on from a splash" {
   (keys, reason) =
     each(("l ", "until you reach a bank"), ("j", "leave the map"), ("hh", "trip is over"))
@@ -83,4 +94,15 @@ test "a new river starts the count of hints again" {
   var player = Player.new()
   _ = player.press(each("HN", "H{player.winning_keys()}\r"))
   expect player.press(player.winning_keys()).contains("with 0 undos. Press")
+}
+
+test "the words after a score are shortened only if the line wouldn't fit" {
+  set_time_limit(120s)
+  (waits, advice) = each(
+    (15, "11 over par, with 1,000 undos and 1,000 hints. Press Enter for the next river."),
+    (105, "101 over par, with 1,000 undos and 1,000 hints. Enter goes on."),
+  )
+  var player = Player.new()
+  player.session.resize((78, 24))
+  expect player.advice_after("hHu".repeat(1000) + " ".repeat(waits) + quick_win) == advice
 }

@@ -1,7 +1,7 @@
 // The turn that a hint offers when it finds no way home, and going back to it with U.
 import ../round { Water }
 import ../wander
-import ./player { Player, advice_on }
+import ./player { Player, advice_on, news_row }
 
 test "U is the same as u that many times, and H then names a key" {
   (number, water, keys, undos, good_keys) = each(
@@ -66,6 +66,18 @@ test "she's told if U may go back too far, and that fits the smallest terminal" 
   expect player.advice_after("{wander.long_trip[..43]}H")
     == "No way home found. Press U to go back to turn 17. Or try u, then H."
   expect player.press("u".repeat(14)).contains("Turn 29,") and player.ask() is not none
+}
+
+test "an earlier hint's win helps a later offer" {
+  set_time_limit(120s)
+  var player = Player.new(3284)
+  expect player.advice_after("{wander.long_trip[..28]}H")
+    == "Hint: press i. You can be home in 32 turns."
+
+  // Without that hint she's offered turn 17, as in the test above.
+  expect player.advice_after("{wander.long_trip[28..43]}H")
+    == "No way home found. Press U to go back to turn 29. Or try u, then H."
+  expect player.line(news_row) == "You bounce on across Coot Eyot."
 }
 
 test "a position that's too hard to settle offers one that isn't" {

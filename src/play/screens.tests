@@ -3,6 +3,7 @@
 import extra/tui
 import ../palette
 import ../round { Water }
+import ../wander { quick_win }
 import ./player { Player, keys_row }
 
 test "the first screen has the river, the mail and the keys, and nothing is cut off" {
@@ -16,6 +17,14 @@ test "the bottom line has H, and fits the smallest terminal" {
   var player = Player.new()
   player.session.resize((78, 24))
   expect player.line(keys_row).contains(each("space wait", "H hint", "q quit"))
+}
+
+test "the game is centered on a large terminal" {
+  var player = Player.new()
+  player.session.resize((101, 31))
+  lines = player.screen().lines().map(line => copy line)
+  expect lines[..3].all(line => line.is_blank()) and lines[3].starts_with("{" ".repeat(11)}POGO")
+  expect lines[26].contains("q quit") and lines[27..].all(line => line.is_blank())
 }
 
 test "no run of keys cuts off any text" (number: u32, water: Water, choices: List<u8>) {
@@ -79,4 +88,11 @@ test "V starts from the bank, however far she has strayed from the tested route"
   var player = Player.new()
   expect player.press(each("kV", "hV")).contains("Turn 0,")
   expect player.watch(30s).contains("Home and dry")
+}
+
+test "after a win, Enter leaves the rules or the replay without going on to the next river" {
+  var player = Player.new()
+  screen = player.press("{quick_win}{each("V", "?")}\r")
+  for words in ["calm river 1", "Turn 22,", "Home and dry"] { expect screen.contains(words) }
+  expect player.press("\r").contains("brisk river 2")
 }
