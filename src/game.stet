@@ -1,6 +1,6 @@
 // An attempt at one river, with its history. This module knows nothing about the screen.
 import ./grid { Spot }
-import ./hint { Hint }
+import ./hint { Hint, Solver }
 import ./outcome { Outcome }
 import ./round { Round, Water }
 import ./trip { Move, Trip }
@@ -168,7 +168,7 @@ pub fn Game.ask_for_hint(edit self) {
   var known = @promises + [@round.tested_route]
   if on_route == @turns() { known.push(@round.tested_route[on_route..]) }
 
-  answer = hint.find(@trip, @past, known, on_route)
+  answer = hint.find(@trip, @past, on_route, Solver { known })
   if answer is :way_home(route) { @promises.push_unique(route[1..]) }
   @hint = answer
   @hint_count += 1

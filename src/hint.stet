@@ -32,25 +32,50 @@ pub spec fn Hint.is_within(self, turns: Int) -> Bool {
   self is :way_home(route) and route.size <= turns
 }
 
-// Whether a hint from here would name a key.
-fn names_a_key(from: Trip, known: [List<Move>], limit: Size) -> Bool {
-  assess(from, known, limit).0 is :winnable(_)
+// Looks for a win by trying the routes that it knows, and by a search of at most `limit` steps.
+pub data Solver { known: [List<Move>], limit: Size = steps_per_search }
+
+data Assessment { verdict: Verdict, steps_taken: Int = 0 }
+
+// The verdict has the shortest win that's known or found.
+fn Solver.assess(self, from: Trip) -> Assessment {
+  claim if result.verdict is :winnable(best) { from.wins(best) }
+  claim if result.verdict is :lost { not from.can_be_won() }
+  claim every route in @known {
+    if from.wins(route) {
+      result.verdict is :winnable(best) and best.size <= route.size
+    }
+  }
+
+  claim every move: Move {
+    if from.wins([move]) { result.verdict is :winnable(best) and best.size == 1 }
+  }
+
+  if from.status is :splashed { return Assessment { verdict: :lost } }
+  for move in trip.all_moves {
+    if from.is_won_by([move]) { return Assessment { verdict: :winnable([move]) } }
+  }
+
+  var steps_left = @limit, verdict = search.settle(from, edit steps_left)
+  for route in @known {
+    if verdict is :winnable(best) and best.size <= route.size { continue }
+    if from.is_won_by(route) { verdict = :winnable(route) }
+  }
+
+  Assessment { verdict, steps_taken: @limit - steps_left }
 }
+
+// Whether a hint from here would name a key.
+fn Solver.names_a_key(self, from: Trip) -> Bool { @assess(from).verdict is :winnable(_) }
 
 // Whether the trip was already lost before this turn.
 spec fn is_ruled_out(turn: Int, past: [Frozen<Trip>]) -> Bool {
   any earlier in 0..min(turn, past.size) { not past[earlier].can_be_won() }
 }
 
-// `past` has the trip as it was before each turn. The `known` routes are tried as well as a search.
-// The caller knows of a win from `safe_turn`, so no earlier turn is offered.
-pub fn find(
-  now: Trip,
-  past: [Frozen<Trip>],
-  known: [List<Move>],
-  safe_turn: Size,
-  limit: Size = steps_per_search,
-) -> Hint {
+// `past` has the trip as it was before each turn. The caller knows of a win from `safe_turn`, so no
+// earlier turn is offered.
+pub fn find(now: Trip, past: [Frozen<Trip>], safe_turn: Size, solver: Solver) -> Hint {
   require now.status is not :won
 
   claim result.is_true_of(now)
@@ -62,13 +87,13 @@ pub fn find(
   // turn, she's warned.
   claim if result is :lost(offer) | :unsettled(offer) {
     every later in offer.turn + 1..past.size {
-      if names_a_key(past[later], known, limit) {
+      if solver.names_a_key(past[later]) {
         later < past.size - 1 and (offer.may_be_too_far or is_ruled_out(later, past))
       }
     }
   }
 
-  claim every route in known {
+  claim every route in solver.known {
     if now.wins(route) { result.is_within(route.size) }
   }
 
@@ -76,66 +101,38 @@ pub fn find(
     if now.wins([move]) { result.is_within(1) }
   }
 
-  (verdict, _) = assess(now, known, limit)
+  verdict = solver.assess(now).verdict
   if verdict is :winnable(route) { return :way_home(route) }
 
-  offer = find_offer(past, known, safe_turn, limit)
+  offer = find_offer(past, safe_turn, solver)
   if verdict is :lost { :lost(offer) } else { :unsettled(offer) }
 }
 
-// Returns a verdict with the shortest win that's known or found, and the steps that it took.
-fn assess(from: Trip, known: [List<Move>], limit: Size) -> (Verdict, Int) {
-  claim if result.0 is :winnable(best) { from.wins(best) }
-  claim if result.0 is :lost { not from.can_be_won() }
-  claim every route in known {
-    if from.wins(route) { result.0 is :winnable(best) and best.size <= route.size }
-  }
-
-  claim every move: Move {
-    if from.wins([move]) { result.0 is :winnable(best) and best.size == 1 }
-  }
-
-  if from.status is :splashed { return (:lost, 0) }
-  for move in trip.all_moves {
-    if from.is_won_by([move]) { return (:winnable([move]), 0) }
-  }
-
-  var steps = limit, verdict = search.settle(from, edit steps)
-  for route in known {
-    if verdict is :winnable(best) and best.size <= route.size { continue }
-    if from.is_won_by(route) { verdict = :winnable(route) }
-  }
-
-  (verdict, limit - steps)
-}
-
 // A run of hard turns could use up all the steps, so it first glances for an easy one after them.
-fn find_offer(past: [Frozen<Trip>], known: [List<Move>], safe_turn: Size, limit: Size) -> Offer {
+fn find_offer(past: [Frozen<Trip>], safe_turn: Size, solver: Solver) -> Offer {
   claim result.turn == safe_turn
     or (safe_turn < result.turn < past.size and past[result.turn].can_be_won())
   claim every later in result.turn + 1..past.size {
-    if names_a_key(past[later], known, limit) {
+    if solver.names_a_key(past[later]) {
       later < past.size - 1 and (result.may_be_too_far or is_ruled_out(later, past))
     }
   }
 
   previous = past.size - 1
   if previous <= safe_turn { return Offer { turn: safe_turn } }
-  if names_a_key(past[previous], known, limit) { return Offer { turn: previous } }
+  if solver.names_a_key(past[previous]) { return Offer { turn: previous } }
 
   var glance = Lookback {
-    known,
-    limit: limit / glances,
-    steps_left: limit,
+    solver: Solver { ..solver, limit: solver.limit / glances },
+    steps_left: solver.limit,
     tries_later_first: true,
     end: previous,
   }
 
   easy = glance.latest_winnable(past[..previous], safe_turn + 1) else safe_turn
   var study = Lookback {
-    known,
-    limit,
-    steps_left: full_searches * limit,
+    solver,
+    steps_left: full_searches * solver.limit,
     tries_later_first: false,
     end: glance.end,
   }
@@ -149,8 +146,7 @@ fn find_offer(past: [Frozen<Trip>], known: [List<Move>], safe_turn: Size, limit:
 }
 
 data Lookback {
-  known: [List<Move>],
-  limit: Size,
+  solver: Solver,
   steps_left: Int,
   // Which way it goes on from a turn that it can't settle.
   tries_later_first: Bool,
@@ -165,14 +161,14 @@ fn Lookback.latest_winnable(edit self, past: [Frozen<Trip>], first: Size) -> Siz
   claim if result is some(turn) { first <= turn < past.size and past[turn].can_be_won() }
   claim @end == old @end or (@end < past.size and not past[@end].can_be_won())
   claim every turn in @too_hard {
-    (old @too_hard).has(turn) or (turn < past.size and not names_a_key(past[turn], @known, @limit))
+    (old @too_hard).has(turn) or (turn < past.size and not @solver.names_a_key(past[turn]))
   }
 
-  if first >= min(past.size, @end) or @steps_left < @limit { return none }
+  if first >= min(past.size, @end) or @steps_left < @solver.limit { return none }
 
   middle = (first + past.size) / 2
-  (verdict, steps) = assess(past[middle], @known, @limit)
-  @steps_left -= steps
+  Assessment { verdict, steps_taken } = @solver.assess(past[middle])
+  @steps_left -= steps_taken
   match verdict {
     :winnable(_) => @latest_winnable(past, middle + 1) else middle
     :lost => {

@@ -8,7 +8,7 @@ fn hint_after(round: Round, moves: [Move], limit: Size = steps_per_search) -> Hi
     now.play(move)
   }
 
-  find(now, past, [round.tested_route], 0, limit)
+  find(now, past, 0, Solver { known: [round.tested_route], limit })
 }
 
 fn hint_on(number: u32, water: Water, keys: Str) -> Hint {
@@ -80,7 +80,8 @@ test "however few the steps, a later turn with a hint is warned of, and is never
     var then = copy round.start
     for turn, move in moves {
       // With no past, a hint that names no key doesn't go on to look for an offer.
-      if turn >= offer.turn and find(then, [], [round.tested_route], 0, limit) is :way_home(_) {
+      if turn >= offer.turn
+          and find(then, [], 0, Solver { known: [round.tested_route], limit }) is :way_home(_) {
         expect turn == offer.turn or (offer.may_be_too_far and turn < moves.size - 1)
       } else {
         expect turn != offer.turn
@@ -106,8 +107,8 @@ test "a thousand hard turns don't hide an easy one before or after them" {
     1000,
     turn => Frozen.of(if turn < easy_turns { nearly_home } else { round.start }),
   )
-  expect find_offer(past, [], 0, 64).turn == easy_turns - 1
-  expect find_offer(past.reversed(), [], 0, 64).turn == 999
+  expect find_offer(past, 0, Solver { known: [], limit: 64 }).turn == easy_turns - 1
+  expect find_offer(past.reversed(), 0, Solver { known: [], limit: 64 }).turn == 999
 }
 
 // Returns the offer after three easy turns, then some lost ones, and then some hard ones.
@@ -118,7 +119,7 @@ fn offer_after(lost_turns: Size, hard_turns: Size) -> Offer {
   past = List.filled(3, Frozen.of(nearly_home))
     + List.filled(lost_turns, Frozen.of(splashed))
     + List.filled(hard_turns, Frozen.of(round.start))
-  find_offer(past, [], 0, 64)
+  find_offer(past, 0, Solver { known: [], limit: 64 })
 }
 
 test "there's no warning if each later turn was searched in full or ruled out" {
