@@ -108,81 +108,106 @@ pub fn find(now: Trip, past: [Frozen<Trip>], safe_turn: Size, solver: Solver) ->
   if verdict is :lost { :lost(offer) } else { :unsettled(offer) }
 }
 
-// A run of hard turns could use up all the steps, so it first glances for an easy one after them.
+// Looks for the latest turn from which a hint would name a key, in three stages.
 fn find_offer(past: [Frozen<Trip>], safe_turn: Size, solver: Solver) -> Offer {
-  claim result.turn == safe_turn
-    or (safe_turn < result.turn < past.size and past[result.turn].can_be_won())
-  claim every later in result.turn + 1..past.size {
-    if solver.names_a_key(past[later]) {
-      later < past.size - 1 and (result.may_be_too_far or is_ruled_out(later, past))
-    }
-  }
-
+  // The turn just before gets a full search, whatever the others would cost.
   previous = past.size - 1
   if previous <= safe_turn { return Offer { turn: safe_turn } }
   if solver.names_a_key(past[previous]) { return Offer { turn: previous } }
 
-  var glance = Lookback {
-    solver: Solver { ..solver, limit: solver.limit / glances },
-    steps_left: solver.limit,
-    tries_later_first: true,
-    end: previous,
-  }
+  between = Stretch { first: safe_turn + 1, end: previous }
+  if between.is_empty() { return Offer { turn: safe_turn } }
 
-  easy = glance.latest_winnable(past[..previous], safe_turn + 1) else safe_turn
-  var study = Lookback {
-    solver,
-    steps_left: full_searches * solver.limit,
-    tries_later_first: false,
-    end: glance.end,
-  }
-
-  turn = study.latest_winnable(past[..glance.end], easy + 1) else easy
-  for later in turn + 1..study.end {
-    if not study.too_hard.has(later) { return Offer { turn, may_be_too_far: true } }
-  }
-
-  Offer { turn }
+  // A stretch of hard turns could use up all the steps, so a glance for an easy turn after them
+  // comes next. What that leaves open is then studied in full, for as long as the steps last.
+  var lookback = Lookback { past: past[..previous], solver, latest_win: safe_turn, open: [between] }
+  lookback.glance()
+  lookback.study()
+  Offer { turn: lookback.latest_win, may_be_too_far: not lookback.open.is_empty() }
 }
 
-data Lookback {
+// The turns from `first` up to, but not including, `end`.
+data Stretch { first: Size, end: Size }
+
+fn Stretch.is_empty(self) -> Bool { @first >= @end }
+
+fn Stretch.middle(self) -> Size { (@first + @end) / 2 }
+
+spec fn covers(stretches: [Stretch], turn: Int) -> Bool {
+  any stretch in stretches { stretch.first <= turn < stretch.end }
+}
+
+// Returns the turns that are still worth searching, once `turn` has this verdict. A win beats every
+// earlier turn, and a lost trip stays lost.
+fn still_open(open: [Stretch], turn: Size, verdict: Verdict) -> List<Stretch> {
+  earlier = open.map(stretch => Stretch { ..stretch, end: min(stretch.end, turn) })
+  later = open.map(stretch => Stretch { ..stretch, first: max(stretch.first, turn + 1) })
+  left = match verdict {
+    :winnable(_) => later
+    :lost => earlier
+    :unsettled => earlier + later
+  }
+
+  left.filter(stretch => not stretch.is_empty())
+}
+
+// What's known so far of the turns in `past`.
+type Lookback {
+  past: [Frozen<Trip>],
   solver: Solver,
-  steps_left: Int,
-  // Which way it goes on from a turn that it can't settle.
-  tries_later_first: Bool,
-  // The turns from this one on need no more searching.
-  end: Size,
-  // The turns that it searched and couldn't settle.
-  too_hard: Set<Size> = Set(),
+  latest_win: Size,
+  // The later turns that are neither ruled out nor searched in full, in order.
+  open: List<Stretch>,
+}
+  claim every stretch in @open { @latest_win < stretch.first < stretch.end <= @past.size }
+  claim every turn in @latest_win + 1..@past.size {
+    if @solver.names_a_key(@past[turn]) { covers(@open, turn) or is_ruled_out(turn, @past) }
+  }
+
+// It's about the same turns, and has either the same win or a later one.
+spec fn Lookback.follows_from(self, before: Lookback) -> Bool {
+  identical(@past, before.past)
+    and identical(@solver, before.solver)
+    and (@latest_win == before.latest_win
+      or (before.latest_win < @latest_win < @past.size and @past[@latest_win].can_be_won()))
 }
 
-// Looks at the turns from `first` on. A lost trip stays lost, so a settled turn rules out half.
-fn Lookback.latest_winnable(edit self, past: [Frozen<Trip>], first: Size) -> Size? {
-  claim if result is some(turn) { first <= turn < past.size and past[turn].can_be_won() }
-  claim @end == old @end or (@end < past.size and not past[@end].can_be_won())
-  claim every turn in @too_hard {
-    (old @too_hard).has(turn) or (turn < past.size and not @solver.names_a_key(past[turn]))
-  }
+// Halves the latest stretch first, with short searches. A turn that one of those can't settle stays
+// open, since a full search might.
+fn Lookback.glance(edit self) {
+  claim @follows_from(old self)
 
-  if first >= min(past.size, @end) or @steps_left < @solver.limit { return none }
+  quick = Solver { ..@solver, limit: @solver.limit / glances }
+  var unseen = copy @open, steps_left: Int = @solver.limit
+  while steps_left >= quick.limit and unseen.last() is some(stretch) {
+    invariant every other in unseen { @latest_win < other.first < other.end <= @past.size }
 
-  middle = (first + past.size) / 2
-  Assessment { verdict, steps_taken } = @solver.assess(past[middle])
-  @steps_left -= steps_taken
-  match verdict {
-    :winnable(_) => @latest_winnable(past, middle + 1) else middle
-    :lost => {
-      @end = middle
-      @latest_winnable(past[..middle], first)
-    }
-    :unsettled => {
-      @too_hard.add(middle)
-      if @tries_later_first {
-        @latest_winnable(past, middle + 1) else @latest_winnable(past[..middle], first)
-      } else {
-        earlier = @latest_winnable(past[..middle], first)
-        @latest_winnable(past, middle + 1) else earlier
-      }
-    }
+    turn = stretch.middle()
+    Assessment { verdict, steps_taken } = quick.assess(@past[turn])
+    steps_left -= steps_taken
+    unseen = still_open(unseen, turn, verdict)
+    if verdict is not :unsettled { @record(turn, verdict) }
   }
+}
+
+// Halves the earliest stretch first, with full searches.
+fn Lookback.study(edit self) {
+  claim @follows_from(old self)
+
+  var steps_left = full_searches * @solver.limit
+  while steps_left >= @solver.limit and @open.first() is some(stretch) {
+    turn = stretch.middle()
+    Assessment { verdict, steps_taken } = @solver.assess(@past[turn])
+    steps_left -= steps_taken
+    @record(turn, verdict)
+  }
+}
+
+fn Lookback.record(edit self, turn: Size, verdict: Verdict) {
+  proved require @latest_win < turn < @past.size
+  proved require if verdict is :lost { not @past[turn].can_be_won() }
+  proved require if verdict is :unsettled { not @solver.names_a_key(@past[turn]) }
+
+  if verdict is :winnable(_) { @latest_win = turn }
+  @open = still_open(@open, turn, verdict)
 }

@@ -130,3 +130,7 @@ test "there's no warning if each later turn was searched in full or ruled out" {
 test "there's a warning if even one later turn was neither" {
   expect offer_after(0, each(13, 500)) == Offer { turn: 2, may_be_too_far: true }
 }
+
+test "the safe turn is offered with no warning if only the turn just before comes after it" {
+  expect hint_after(Round.new(3, :wild), wander.moves_of("kh"), 10) == :unsettled(Offer { turn: 0 })
+}
