@@ -25,7 +25,7 @@ pub type Game {
 }
   // The hint that's showing is never false or stale.
   claim if @hint is some(answer) { answer.is_true_of(@trip) }
-  claim if @hint is some(:lost(offer) | :unsettled(offer)) {
+  claim if @hint?.offer() is some(offer) {
     offer.turn < @past.size and @past[offer.turn].can_be_won()
   }
   claim if @past.is_empty() {
@@ -158,7 +158,7 @@ pub fn Game.ask_for_hint(edit self) {
     @hint is some(given) and given.is_within(@round.tested_route.size - @turns())
   }
 
-  claim if is_answered and @hint is some(:lost(offer) | :unsettled(offer)) {
+  claim if is_answered and @hint?.offer() is some(offer) {
     not @has_followed_route_for(offer.turn + 1)
   }
 
@@ -195,14 +195,14 @@ pub fn Game.hinted_move(self) -> Move? {
 
 // Undoes back to the turn that a hint is offering, if one is.
 pub fn Game.go_back(edit self) {
-  claim if (old @hint) is some(:lost(offered) | :unsettled(offered)) {
+  claim if (old @hint)?.offer() is some(offered) {
     identical((old @past)[..=offered.turn], @past + [Frozen.of(@trip)])
       and @undo_count == old @undo_count + (old @past).size - offered.turn
   } else {
     identical(self, old self)
   }
 
-  some(:lost(offer) | :unsettled(offer)) = @hint else return
+  offer = @hint?.offer() else return
   while @turns() > offer.turn {
     invariant identical(
       (old @past + [Frozen.of(old @trip)])[..=@turns()],

@@ -19,6 +19,18 @@ pub type Hint = way_home(List<Move>) | lost(Offer) | unsettled(Offer)
 // either ruled out or searched in full.
 pub data Offer { turn: Size, may_be_too_far: Bool = false }
 
+pub fn Hint.offer(self) -> Offer? {
+  // The claims about offers rely on this, so it has a claim of its own.
+  claim every offer: Offer {
+    (result == offer) == (self == :lost(offer) or self == :unsettled(offer))
+  }
+
+  match self {
+    :way_home(_) => none
+    :lost(offer) | :unsettled(offer) => offer
+  }
+}
+
 pub spec fn Hint.is_true_of(self, now: Trip) -> Bool {
   match self {
     :way_home(route) => not route.is_empty() and now.wins(route)
@@ -79,13 +91,13 @@ pub fn find(now: Trip, past: [Frozen<Trip>], safe_turn: Size, solver: Solver) ->
   require now.status is not :won
 
   claim result.is_true_of(now)
-  claim if result is :lost(Offer { turn, .. }) | :unsettled(Offer { turn, .. }) {
+  claim if result.offer() is some(Offer { turn, .. }) {
     turn == safe_turn or (safe_turn < turn < past.size and past[turn].can_be_won())
   }
 
   // U never skips the turn just before if a hint there would name a key. If it skips any other such
   // turn, she's warned.
-  claim if result is :lost(offer) | :unsettled(offer) {
+  claim if result.offer() is some(offer) {
     every later in offer.turn + 1..past.size {
       if solver.names_a_key(past[later]) {
         later < past.size - 1 and (offer.may_be_too_far or is_ruled_out(later, past))

@@ -59,7 +59,7 @@ test "the turn to go back to is the latest with a hint" (
   round = Round.new(number, water)
   moves = stray_moves(round, choices)
   if round.start.is_won_by(moves) { return }
-  if hint_after(round, moves) is :lost(offer) | :unsettled(offer) {
+  if hint_after(round, moves).offer() is some(offer) {
     for turn in offer.turn..moves.size {
       expect (hint_after(round, moves[..turn]) is :way_home(_)) == (turn == offer.turn)
     }
@@ -76,7 +76,7 @@ test "however few the steps, a later turn with a hint is warned of, and is never
   moves = stray_moves(round, choices)
   limit = each(300, 3000)
   if round.start.is_won_by(moves) { return }
-  if hint_after(round, moves, limit) is :lost(offer) | :unsettled(offer) {
+  if hint_after(round, moves, limit).offer() is some(offer) {
     var then = copy round.start
     for turn, move in moves {
       // With no past, a hint that names no key doesn't go on to look for an offer.
