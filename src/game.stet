@@ -3,15 +3,12 @@ import ./grid { Spot }
 import ./hint { Hint, Solver }
 import ./outcome { Outcome }
 import ./round { Round, Water }
-import ./trip { Move, Trip }
+import ./trip { Move, Trip, Turn }
 
 pub type Game {
   pub readonly round: Round,
   pub readonly trip: Trip,
-  // The trip as it was before each turn so far.
-  past: List<Frozen<Trip>> = [],
-  // The move that she made from each of those.
-  moves: List<Move> = [],
+  past: List<Turn> = [],
   // What came of the latest key.
   pub readonly news: Outcome? = none,
   pub readonly undo_count: Size = 0,
@@ -26,21 +23,16 @@ pub type Game {
   // The hint that's showing is never false or stale.
   claim if @hint is some(answer) { answer.is_true_of(@trip) }
   claim if @hint?.offer() is some(offer) {
-    offer.turn < @past.size and @past[offer.turn].can_be_won()
+    offer.turn < @past.size and @past[offer.turn].before.can_be_won()
   }
-  claim if @past.is_empty() {
-    identical(@trip, @round.start)
-  } else {
-    identical(@past[0], Frozen.of(@round.start))
-  }
-  // The moves are those that brought her here.
-  claim @moves.size == @past.size
-  claim every turn, move in @moves {
-    @past[turn].after(move) is some(next) and identical(next, trip_on(turn + 1, @past, @trip))
+  // Her turns lead from the start of the round to the trip as it is now.
+  claim identical(trip_on(0, @past, @trip), @round.start)
+  claim every index, turn in @past {
+    turn.before.after(turn.move) is some(next) and identical(next, trip_on(index + 1, @past, @trip))
   }
 
-spec fn trip_on(turn: Size, past: [Frozen<Trip>], now: Trip) -> Trip {
-  if turn < past.size { past[turn] } else { now }
+spec fn trip_on(turn: Size, past: [Turn], now: Trip) -> Trip {
+  if turn < past.size { past[turn].before } else { now }
 }
 
 pub fn Game.new(take round: Round) -> Game { Game { trip: round.start, round } }
@@ -49,8 +41,8 @@ pub fn Game.turns(self) -> Size { @past.size }
 
 // She has taken at least this many turns, and they were the tested route's first ones.
 spec fn Game.has_followed_route_for(self, turns: Int) -> Bool {
-  0 <= turns <= min(@moves.size, @round.tested_route.size)
-    and every turn in 0..turns { @moves[turn] == @round.tested_route[turn] }
+  0 <= turns <= min(@past.size, @round.tested_route.size)
+    and every turn in 0..turns { @past[turn].move == @round.tested_route[turn] }
 }
 
 // Returns her last turn on the tested route, from which the rest of that route wins.
@@ -58,8 +50,8 @@ fn Game.last_turn_on_route(self) -> Size {
   claim @has_followed_route_for(result) and not @has_followed_route_for(result + 1)
   claim trip_on(result, @past, @trip).wins(@round.tested_route[result..])
 
-  for turn, move in @moves {
-    if @round.tested_route.get(turn) != move { return turn }
+  for index, turn in @past {
+    if @round.tested_route.get(index) != turn.move { return index }
   }
 
   @turns()
@@ -76,7 +68,7 @@ pub fn Game.play(edit self, move: Move) {
   claim if @news is some(:refused(_)) {
     identical(@past, old @past) and identical(@trip, old @trip)
   } else {
-    identical(@past, old @past + [Frozen.of(old @trip)])
+    identical(@past, old @past + [Turn { before: Frozen.of(old @trip), move }])
   }
 
   // One move is one turn by the rules, so all that Trip.play claims holds of the game too.
@@ -85,8 +77,7 @@ pub fn Game.play(edit self, move: Move) {
   @news = outcome.of(@trip, move)
   before = Frozen.of(@trip)
   @trip.play(move) catch _ { return }  // The news says why.
-  @past.push(before)
-  @moves.push(move)
+  @past.push(Turn { before, move })
   @hint = none
   @cells_to_fly = if move is :wait { 0 } else { @trip.carrier.height - 1 }
 }
@@ -96,7 +87,7 @@ pub fn Game.play(edit self, move: Move) {
 pub fn Game.flight(self) -> (Frozen<Trip>, Spot)? {
   if @cells_to_fly == 0 { return none }
 
-  before = @past.last() else panic("a flight follows a turn")
+  before = @past.last()?.before else panic("a flight follows a turn")
   (from, to) = (before.carrier.spot, @trip.carrier.spot)
   x = to.x - (to.x - from.x).sign() * @cells_to_fly
   y = to.y - (to.y - from.y).sign() * @cells_to_fly
@@ -112,16 +103,22 @@ pub fn Game.follow_tested_route(edit self) {
   if @round.tested_route.get(@turns()) is some(move) { @play(move) }
 }
 
+// The trip is as it was on this one of those turns, and she has just the turns before it.
+spec fn Game.is_back_on(self, turn: Int, past: [Turn]) -> Bool {
+  0 <= turn < past.size
+    and identical(@past, past[..turn])
+    and identical(Frozen.of(@trip), past[turn].before)
+}
+
 pub fn Game.undo(edit self) {
   claim if (old @past).is_empty() {
     identical(self, old self)
   } else {
-    identical(old @past, @past + [Frozen.of(@trip)])
+    @is_back_on((old @past).size - 1, old @past)
   }
 
-  before = @past.pop() else return
-  _ = @moves.pop()
-  @trip = before
+  latest = @past.pop() else return
+  @trip = latest.before
   @news = none
   @hint = none
   @undo_count += 1
@@ -196,7 +193,7 @@ pub fn Game.hinted_move(self) -> Move? {
 // Undoes back to the turn that a hint is offering, if one is.
 pub fn Game.go_back(edit self) {
   claim if (old @hint)?.offer() is some(offered) {
-    identical((old @past)[..=offered.turn], @past + [Frozen.of(@trip)])
+    @is_back_on(offered.turn, old @past)
       and @undo_count == old @undo_count + (old @past).size - offered.turn
   } else {
     identical(self, old self)
@@ -204,10 +201,7 @@ pub fn Game.go_back(edit self) {
 
   offer = @hint?.offer() else return
   while @turns() > offer.turn {
-    invariant identical(
-      (old @past + [Frozen.of(old @trip)])[..=@turns()],
-      @past + [Frozen.of(@trip)],
-    )
+    invariant identical(@past, old @past) or @is_back_on(@turns(), old @past)
     invariant @undo_count + @turns() == old @undo_count + (old @past).size
 
     @undo()

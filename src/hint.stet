@@ -1,6 +1,6 @@
 // What to tell a player who is stuck.
 import ./search { Verdict }
-import ./trip { Move, Trip }
+import ./trip { Move, Trip, Turn }
 
 // These keep an answer within two seconds. They count work and not time, so that the same keys
 // always give the same hints.
@@ -81,25 +81,24 @@ fn Solver.assess(self, from: Trip) -> Assessment {
 fn Solver.names_a_key(self, from: Trip) -> Bool { @assess(from).verdict is :winnable(_) }
 
 // Whether the trip was already lost before this turn.
-spec fn is_ruled_out(turn: Int, past: [Frozen<Trip>]) -> Bool {
-  any earlier in 0..min(turn, past.size) { not past[earlier].can_be_won() }
+spec fn is_ruled_out(turn: Int, past: [Turn]) -> Bool {
+  any earlier in 0..min(turn, past.size) { not past[earlier].before.can_be_won() }
 }
 
-// `past` has the trip as it was before each turn. The caller knows of a win from `safe_turn`, so no
-// earlier turn is offered.
-pub fn find(now: Trip, past: [Frozen<Trip>], safe_turn: Size, solver: Solver) -> Hint {
+// The caller knows of a win from `safe_turn`, so no earlier turn is offered.
+pub fn find(now: Trip, past: [Turn], safe_turn: Size, solver: Solver) -> Hint {
   require now.status is not :won
 
   claim result.is_true_of(now)
   claim if result.offer() is some(Offer { turn, .. }) {
-    turn == safe_turn or (safe_turn < turn < past.size and past[turn].can_be_won())
+    turn == safe_turn or (safe_turn < turn < past.size and past[turn].before.can_be_won())
   }
 
   // U never skips the turn just before if a hint there would name a key. If it skips any other such
   // turn, she's warned.
   claim if result.offer() is some(offer) {
     every later in offer.turn + 1..past.size {
-      if solver.names_a_key(past[later]) {
+      if solver.names_a_key(past[later].before) {
         later < past.size - 1 and (offer.may_be_too_far or is_ruled_out(later, past))
       }
     }
@@ -121,11 +120,11 @@ pub fn find(now: Trip, past: [Frozen<Trip>], safe_turn: Size, solver: Solver) ->
 }
 
 // Looks for the latest turn from which a hint would name a key, in three stages.
-fn find_offer(past: [Frozen<Trip>], safe_turn: Size, solver: Solver) -> Offer {
+fn find_offer(past: [Turn], safe_turn: Size, solver: Solver) -> Offer {
   // The turn just before gets a full search, whatever the others would cost.
   previous = past.size - 1
   if previous <= safe_turn { return Offer { turn: safe_turn } }
-  if solver.names_a_key(past[previous]) { return Offer { turn: previous } }
+  if solver.names_a_key(past[previous].before) { return Offer { turn: previous } }
 
   between = Stretch { first: safe_turn + 1, end: previous }
   if between.is_empty() { return Offer { turn: safe_turn } }
@@ -165,7 +164,7 @@ fn still_open(open: [Stretch], turn: Size, verdict: Verdict) -> List<Stretch> {
 
 // What's known so far of the turns in `past`.
 type Lookback {
-  past: [Frozen<Trip>],
+  past: [Turn],
   solver: Solver,
   latest_win: Size,
   // The later turns that are neither ruled out nor searched in full, in order.
@@ -173,15 +172,15 @@ type Lookback {
 }
   claim every stretch in @open { @latest_win < stretch.first < stretch.end <= @past.size }
   claim every turn in @latest_win + 1..@past.size {
-    if @solver.names_a_key(@past[turn]) { covers(@open, turn) or is_ruled_out(turn, @past) }
+    if @solver.names_a_key(@past[turn].before) { covers(@open, turn) or is_ruled_out(turn, @past) }
   }
 
 // It's about the same turns, and has either the same win or a later one.
-spec fn Lookback.follows_from(self, before: Lookback) -> Bool {
-  identical(@past, before.past)
-    and identical(@solver, before.solver)
-    and (@latest_win == before.latest_win
-      or (before.latest_win < @latest_win < @past.size and @past[@latest_win].can_be_won()))
+spec fn Lookback.follows_from(self, earlier: Lookback) -> Bool {
+  identical(@past, earlier.past)
+    and identical(@solver, earlier.solver)
+    and (@latest_win == earlier.latest_win
+      or (earlier.latest_win < @latest_win < @past.size and @past[@latest_win].before.can_be_won()))
 }
 
 // Halves the latest stretch first, with short searches. A turn that one of those can't settle stays
@@ -195,7 +194,7 @@ fn Lookback.glance(edit self) {
     invariant every other in unseen { @latest_win < other.first < other.end <= @past.size }
 
     turn = stretch.middle()
-    Assessment { verdict, steps_taken } = quick.assess(@past[turn])
+    Assessment { verdict, steps_taken } = quick.assess(@past[turn].before)
     steps_left -= steps_taken
     unseen = still_open(unseen, turn, verdict)
     if verdict is not :unsettled { @record(turn, verdict) }
@@ -209,7 +208,7 @@ fn Lookback.study(edit self) {
   var steps_left = full_searches * @solver.limit
   while steps_left >= @solver.limit and @open.first() is some(stretch) {
     turn = stretch.middle()
-    Assessment { verdict, steps_taken } = @solver.assess(@past[turn])
+    Assessment { verdict, steps_taken } = @solver.assess(@past[turn].before)
     steps_left -= steps_taken
     @record(turn, verdict)
   }
@@ -217,8 +216,8 @@ fn Lookback.study(edit self) {
 
 fn Lookback.record(edit self, turn: Size, verdict: Verdict) {
   proved require @latest_win < turn < @past.size
-  proved require if verdict is :lost { not @past[turn].can_be_won() }
-  proved require if verdict is :unsettled { not @solver.names_a_key(@past[turn]) }
+  proved require if verdict is :lost { not @past[turn].before.can_be_won() }
+  proved require if verdict is :unsettled { not @solver.names_a_key(@past[turn].before) }
 
   if verdict is :winnable(_) { @latest_win = turn }
   @open = still_open(@open, turn, verdict)

@@ -2,9 +2,9 @@ import ./round { Round, Water }
 import ./wander
 
 fn hint_after(round: Round, moves: [Move], limit: Size = steps_per_search) -> Hint {
-  var now = copy round.start, past = List<Frozen<Trip>>()
+  var now = copy round.start, past = List<Turn>()
   for move in moves {
-    past.push(Frozen.of(now))
+    past.push(Turn { before: Frozen.of(now), move })
     now.play(move)
   }
 
@@ -99,13 +99,16 @@ test "turns that are too hard to settle don't hide a later one that's easy" {
   expect hint_after(round, moves, 64) == :lost(Offer { turn: 21 })
 }
 
+// For a made-up past. The search for an offer doesn't look at the moves.
+fn turn_from(before: Trip) -> Turn { Turn { before: Frozen.of(before), move: :wait } }
+
 test "a thousand hard turns don't hide an easy one before or after them" {
   round = Round.new(1, :calm)
   nearly_home = wander.along(round, [u8(round.tested_route.size - 1)])
   easy_turns = each(2, 7, 500, 999)
   past = List.filled_by(
     1000,
-    turn => Frozen.of(if turn < easy_turns { nearly_home } else { round.start }),
+    turn => turn_from(if turn < easy_turns { nearly_home } else { round.start }),
   )
   expect find_offer(past, 0, Solver { known: [], limit: 64 }).turn == easy_turns - 1
   expect find_offer(past.reversed(), 0, Solver { known: [], limit: 64 }).turn == 999
@@ -116,9 +119,9 @@ fn offer_after(lost_turns: Size, hard_turns: Size) -> Offer {
   round = Round.new(1, :calm)
   nearly_home = wander.along(round, [u8(round.tested_route.size - 1)])
   splashed = round.start.after(wander.moves_of("h")[0]) else panic("h is allowed")
-  past = List.filled(3, Frozen.of(nearly_home))
-    + List.filled(lost_turns, Frozen.of(splashed))
-    + List.filled(hard_turns, Frozen.of(round.start))
+  past = List.filled(3, turn_from(nearly_home))
+    + List.filled(lost_turns, turn_from(splashed))
+    + List.filled(hard_turns, turn_from(round.start))
   find_offer(past, 0, Solver { known: [], limit: 64 })
 }
 

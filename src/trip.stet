@@ -29,6 +29,9 @@ pub type Trip {
     @letters.is_empty() and @river.tile(@carrier.spot) == :land(:home)
   }
 
+// A turn that she has taken: the trip as it was, and the move that she made from there.
+pub data Turn { before: Frozen<Trip>, move: Move }
+
 // She sets out at the lowest height.
 pub fn standing_at(spot: Spot) -> Landing { Landing { spot, height: 1 } }
 
