@@ -138,29 +138,33 @@ pub fn Game.ask_for_hint(edit self) {
     identical(self, old self)
   }
 
-  claim if is_answered and @hint is some(given) {
-    (if @turns() == 0 { given.is_within(@round.tested_route.size) })
-      and (every move: Move {
-        if @trip.wins([move]) { given.is_within(1) }
-      })
-      and (every route in old @promises {
-        if @trip.wins(route) { given.is_within(route.size) }
-      })
-      and (if given is :way_home(route) { @promises.has(route[1..]) })
+  // If a move wins at once, the count is 1.
+  claim every move: Move {
+    if is_answered and @hint is some(given) and @trip.wins([move]) { given.is_within(1) }
   }
 
-  // While she's on the tested route, the count is at most the rest of par. Once she has left it, no
-  // turn that she took on it is taken back.
+  // The count is no more than an earlier hint promised.
+  claim every route in old @promises {
+    if is_answered and @hint is some(given) and @trip.wins(route) { given.is_within(route.size) }
+  }
+
+  // What this one promises is remembered for the next.
+  claim if is_answered and @hint is some(:way_home(route)) { @promises.has(route[1..]) }
+
+  // While she's on the tested route, the count is at most the rest of par.
   claim if is_answered and @has_followed_route_for(@turns()) {
     @hint is some(given) and given.is_within(@round.tested_route.size - @turns())
   }
 
+  // Once she has left that route, no turn that she took on it is taken back.
   claim if is_answered and @hint?.offer() is some(offer) {
     not @has_followed_route_for(offer.turn + 1)
   }
 
   if @hint is not none or @trip.status is :won { return }
 
+  // The rest of the tested route wins while she's on it. The whole of it can win when she's off it
+  // but back at the start, as she is after five waits, when the logs have come round again.
   on_route = @last_turn_on_route()
   var known = @promises + [@round.tested_route]
   if on_route == @turns() { known.push(@round.tested_route[on_route..]) }

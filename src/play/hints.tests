@@ -78,6 +78,13 @@ test "at every turn of that route, even after a slip that's undone, H is within 
   }
 }
 
+test "after five waits at the start, H still counts no more than the whole of that route" {
+  // A search alone finds a win of 32 turns here.
+  var player = Player.new(4, :wild)
+  expect player.press("     ").contains("Turn 5, par 22")
+  expect player.ask() is some((_, 22))
+}
+
 test "a hint outlasts a refused key, the rules, the replay and the question about quitting" {
   var player = Player.new()
   (keys, idle_key) = each(("H", "u"), ("H", "d"), ("lH", " "), ("lH", "q\r"), ("lllwH", "l"))
