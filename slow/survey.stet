@@ -31,7 +31,7 @@ fn Tally.stray(edit self, round: Round) -> Text? {
     dry = trip.all_moves.filter(move => stays_dry(played.trip, move, foresight))
     move = opening.get(turn) else rng.choice(dry) else break
     played.play(move)
-    keys.push_char(if move is :bounce(chosen) { keypad.key_for(chosen) } else { ' ' })
+    keys.push_char(keypad.key_for(move))
     if turn < opening.size { continue }
 
     start = Clock.monotonic()

@@ -1,5 +1,6 @@
-// The twelve bounce keys. They form three pads shaped like the arrow keys, which run across the
-// keyboard from lower to higher, and are drawn the same way with what each key would do.
+// The keys that make moves. The twelve that bounce form three pads shaped like the arrow keys,
+// which run across the keyboard from lower to higher, and are drawn the same way with what each
+// would do.
 import extra/tui { Frame, Run, Style }
 import ./bounce { Bounce, Direction, Effort }
 import ./chart
@@ -16,7 +17,12 @@ table pad_keys(effort: Effort) -> [Char; 4] {
   :higher => ['i', 'j', 'k', 'l']
 }
 
-pub fn key_for(chosen: Bounce) -> Char { pad_keys(chosen.effort)[Int(chosen.direction)] }
+pub fn key_for(move: Move) -> Char {
+  match move {
+    :bounce(chosen) => pad_keys(chosen.effort)[Int(chosen.direction)]
+    :wait => ' '
+  }
+}
 
 // Returns none for a key that has nothing to land on.
 table tag_style(result: Outcome) -> Style? {
@@ -53,7 +59,7 @@ pub fn tag_chart(edit frame: Frame, trip: Trip, hinted: Move? = none) {
     landing = trip.carrier.next(chosen) else continue
     tag = tag_style(outcome.of(trip, :bounce(chosen))) else continue
     style = marked(tag, chosen, hinted)
-    chart.tag(edit frame, trip, landing.spot, Run { text: "{key_for(chosen)}", style })
+    chart.tag(edit frame, trip, landing.spot, Run { text: "{key_for(:bounce(chosen))}", style })
   }
 }
 
@@ -79,7 +85,12 @@ pub fn draw_pads(edit frame: Frame, trip: Trip, hinted: Move? = none) {
       tag = tag_style(forecast)
       (x, y) = place_in_pad(direction)
       words_style = if tag is none { palette.muted } else { palette.plain }
-      frame.put(left + x, y, "{key_for(chosen)}", marked(tag else palette.muted, chosen, hinted))
+      frame.put(
+        left + x,
+        y,
+        "{key_for(:bounce(chosen))}",
+        marked(tag else palette.muted, chosen, hinted),
+      )
       frame.append(" {forecast.preview()}", marked(words_style, chosen, hinted))
     }
   }

@@ -6,8 +6,8 @@ fn at_the_bank() -> Trip {
   Trip.new(river_of(["H31", "H"]), Spot { x: 0, y: 0 }, [:alder])
 }
 
-test "every bounce has its own key" {
-  expect Set.of(bounce.all_bounces().map(chosen => key_for(chosen))).size == 12
+test "every move has its own key" {
+  expect Set.of(trip.all_moves.map(move => key_for(move))).size == 13
 }
 
 test "only footing that's in reach is tagged" {

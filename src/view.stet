@@ -177,7 +177,7 @@ fn trip_advice(now: Trip, turns: Size) -> Str {
 fn hint_text(answer: Hint) -> Text {
   match answer {
     :way_home(route) => {
-      key = if route[0] is :bounce(chosen) { "{keypad.key_for(chosen)}" } else { "space" }
+      key = if route[0] is :wait { "space" } else { "{keypad.key_for(route[0])}" }
       "Hint: press {key}. You can be home in {route.size.with_noun("turn")}."
     }
     :lost(offer) => "This trip can't be won. {offer_text(offer)}"
@@ -218,15 +218,13 @@ table arrow(direction: Direction) -> tui.Key {
 }
 
 fn move_keys(edit game: Game) {
-  for chosen in bounce.all_bounces() {
-    if ui.is_pressed(:char(keypad.key_for(chosen))) { game.play(:bounce(chosen)) }
+  for move in trip.all_moves {
+    if ui.is_pressed(:char(keypad.key_for(move))) { game.play(move) }
   }
 
   for direction in Direction.all {
     if ui.is_pressed(arrow(direction)) { game.play(:bounce(Bounce { direction, effort: :same })) }
   }
-
-  if ui.is_pressed(:char(' ')) { game.play(:wait) }
 }
 
 // The keys that throw a trip away need Shift, since the letters around the pads get hit by mistake.

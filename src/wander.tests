@@ -15,10 +15,8 @@ pub const long_trip = "tllhhlhhfffgswwjhffwftidksksiwglttwgkittggttasghhgfhjgwgk
 
 pub fn moves_of(keys: Str) -> List<Move> {
   keys.chars.map(
-    key => trip.all_moves.first_where(move => match move {
-      :bounce(chosen) => keypad.key_for(chosen) == key
-      :wait => key == ' '
-    }) else panic("{key} isn't a move")
+    key => trip.all_moves.first_where(move => keypad.key_for(move) == key)
+      else panic("{key} isn't a move")
   )
 }
 

@@ -31,12 +31,7 @@ pub fn Player.new(number: u32 = 1, water: Water = :calm, mist: Mist = :thin) -> 
 
 // Returns the keys of this river's tested route.
 pub fn Player.winning_keys(self) -> Text {
-  @app.game.round.tested_route
-    .map(move => match move {
-      :bounce(chosen) => "{keypad.key_for(chosen)}"
-      :wait => " "
-    })
-    .join("")
+  @app.game.round.tested_route.map(move => "{keypad.key_for(move)}").join("")
 }
 
 // Returns the screen after these keys.
@@ -167,8 +162,7 @@ pub fn Player.expect_true_map(edit self) {
     expect lit?.symbol == if can_land { key_that_reaches(now.carrier, spot) } else { none }
     if lit is some(key) {
       will_sink = tile is :stone(stone) and spot.steps_to(now.carrier.spot) > stone.strength
-      is_hinted =
-        @app.game.hinted_move() is some(:bounce(chosen)) and keypad.key_for(chosen) == key.symbol
+      is_hinted = @app.game.hinted_move() is some(move) and keypad.key_for(move) == key.symbol
       warning = if is_hinted { palette.hinted(palette.sinking_key) } else { palette.sinking_key }
       expect (key.style == warning) == will_sink and key.style.underline == will_sink
       expect key.style.reverse == is_hinted
