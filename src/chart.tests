@@ -1,10 +1,7 @@
 import ./bounce { Bounce }
 import ./glyphs { Glyph, Glyphs }
 import ./river { Lean, River }
-import ./sketch { river_of }
-
-const corner = Spot { x: 0, y: 0 }
-const leap = trip.Move.bounce(Bounce { direction: :right, effort: :higher })
+import ./sketch { corner, leap, river_of }
 
 fn drawn(shown: Trip) -> List<Text> {
   var frame = Frame.new((width, grid.rows))

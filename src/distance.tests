@@ -1,8 +1,7 @@
-import ./grid { Spot }
-import ./sketch { river_of }
+import ./sketch { corner, river_of }
 
 fn estimate(line: Str) -> Int {
-  start = Trip.new(river_of([line]), Spot { x: 0, y: 0 }, [:alder])
+  start = Trip.new(river_of([line]), corner, [:alder])
   Distances(start).to_win(start.carrier, lenient.letter_for(:alder))
 }
 

@@ -1,7 +1,9 @@
 import ./round { Round, Water }
 import ./wander
 
-fn hint_after(round: Round, moves: [Move], limit: Size = steps_per_search) -> Hint {
+// Calls `find` with less to go on than H gives it: only the whole tested route is known, and only
+// turn 0 is safe, so every offer has to be searched for. The tests in play/ press H itself.
+fn bare_find_after(round: Round, moves: [Move], limit: Size = steps_per_search) -> Hint {
   var now = copy round.start, past = List<Turn>()
   for move in moves {
     past.push(Turn { before: Frozen.of(now), move })
@@ -11,11 +13,11 @@ fn hint_after(round: Round, moves: [Move], limit: Size = steps_per_search) -> Hi
   find(now, past, 0, Solver { known: [round.tested_route], limit })
 }
 
-fn hint_on(number: u32, water: Water, keys: Str) -> Hint {
-  hint_after(Round.new(number, water), wander.moves_of(keys))
+fn bare_find_on(number: u32, water: Water, keys: Str) -> Hint {
+  bare_find_after(Round.new(number, water), wander.moves_of(keys))
 }
 
-test hint_on {
+test bare_find_on {
   3, :wild, "khhllsawt"       => :lost(Offer { turn: 5, may_be_too_far: false })
   3, :calm, "kllthdfhtsfdhg"  => :lost(Offer { turn: 13, may_be_too_far: false })
   1, :calm, "lllw"            => :lost(Offer { turn: 3, may_be_too_far: false })
@@ -28,26 +30,13 @@ test "before the first turn, the count is at most par, however short the search"
   water: Water,
 ) {
   round = Round.new(number, water)
-  expect hint_after(round, [], each(0, steps_per_search)) is :way_home(route)
+  expect bare_find_after(round, [], each(0, steps_per_search)) is :way_home(route)
     and route.size <= round.tested_route.size
 }
 
 test "a search that gives up isn't taken for a lost trip" {
-  expect hint_after(Round.new(3, :wild), wander.moves_of("khhll"), 10)
+  expect bare_find_after(Round.new(3, :wild), wander.moves_of("khhll"), 10)
     == :unsettled(Offer { turn: 0 })
-}
-
-// The first choice is how far she follows the tested route, and she strays by the rest.
-fn stray_moves(round: Round, choices: [u8]) -> List<Move> {
-  var moves = copy round.tested_route[..choices[0] % round.tested_route.size]
-  var now = wander.along(round, choices[..1])
-  for choice in choices[1..] {
-    move = wander.dry_move(now, choice) else break
-    now.play(move)
-    moves.push(move)
-  }
-
-  moves
 }
 
 test "the turn to go back to is the latest with a hint" (
@@ -57,11 +46,11 @@ test "the turn to go back to is the latest with a hint" (
 ) {
   set_time_limit(120s)
   round = Round.new(number, water)
-  moves = stray_moves(round, choices)
+  moves = wander.moves_along(round, choices)
   if round.start.is_won_by(moves) { return }
-  if hint_after(round, moves).offer() is some(offer) {
+  if bare_find_after(round, moves).offer() is some(offer) {
     for turn in offer.turn..moves.size {
-      expect (hint_after(round, moves[..turn]) is :way_home(_)) == (turn == offer.turn)
+      expect (bare_find_after(round, moves[..turn]) is :way_home(_)) == (turn == offer.turn)
     }
   }
 }
@@ -73,10 +62,10 @@ test "however few the steps, a later turn with a hint is warned of, and is never
 ) {
   set_time_limit(120s)
   round = Round.new(number, water)
-  moves = stray_moves(round, choices)
+  moves = wander.moves_along(round, choices)
   limit = each(300, 3000)
   if round.start.is_won_by(moves) { return }
-  if hint_after(round, moves, limit).offer() is some(offer) {
+  if bare_find_after(round, moves, limit).offer() is some(offer) {
     var then = copy round.start
     for turn, move in moves {
       // With no past, a hint that names no key doesn't go on to look for an offer.
@@ -95,8 +84,8 @@ test "however few the steps, a later turn with a hint is warned of, and is never
 test "turns that are too hard to settle don't hide a later one that's easy" {
   round = Round.new(1, :calm)
   moves = wander.moves_of("{wander.nearly_won}w")
-  expect hint_after(round, moves[..5], 64) is :unsettled(_)
-  expect hint_after(round, moves, 64) == :lost(Offer { turn: 21 })
+  expect bare_find_after(round, moves[..5], 64) is :unsettled(_)
+  expect bare_find_after(round, moves, 64) == :lost(Offer { turn: 21 })
 }
 
 // For a made-up past. The search for an offer doesn't look at the moves.
@@ -135,5 +124,6 @@ test "there's a warning if even one later turn was neither" {
 }
 
 test "the safe turn is offered with no warning if only the turn just before comes after it" {
-  expect hint_after(Round.new(3, :wild), wander.moves_of("kh"), 10) == :unsettled(Offer { turn: 0 })
+  expect bare_find_after(Round.new(3, :wild), wander.moves_of("kh"), 10)
+    == :unsettled(Offer { turn: 0 })
 }

@@ -1,10 +1,8 @@
 import ./glyphs { Glyph, Glyphs }
 import ./grid { Spot }
-import ./sketch { river_of }
+import ./sketch { corner, river_of }
 
-fn at_the_bank() -> Trip {
-  Trip.new(river_of(["H31", "H"]), Spot { x: 0, y: 0 }, [:alder])
-}
+fn at_the_bank() -> Trip { Trip.new(river_of(["H31", "H"]), corner, [:alder]) }
 
 test "every move has its own key" {
   expect Set.of(trip.all_moves.map(move => key_for(move))).size == 13
@@ -54,7 +52,7 @@ test "a key's color and words say what it lands on, on the map and on its pad" {
     water.drift()
   }
 
-  trip = Trip.new(water, Spot { x: 0, y: 0 }, if line == "H.H" { [] } else { [:alder] })
+  trip = Trip.new(water, corner, if line == "H.H" { [] } else { [:alder] })
   var map = Frame.new((chart.width, grid.rows)), pads = Frame.new((70, 4))
   tag_chart(edit map, trip)
   draw_pads(edit pads, trip)

@@ -1,5 +1,5 @@
 import ./round { Round, Water }
-import ./sketch { river_of }
+import ./sketch { corner, river_of }
 import ./wander
 
 test "the lenient rules allow whatever she really does" (
@@ -31,8 +31,6 @@ fn Rules.allows(self, route: [Move]) -> Bool {
   for move in route { position = @after(position, move) else return false }
   true
 }
-
-const corner = Spot { x: 0, y: 0 }
 
 test "a stone bears her any number of times, until the rules are tightened" {
   var rules = Rules.new(Trip.new(river_of(["H.1.A"]), corner, [:alder]))

@@ -1,9 +1,4 @@
-import ./bounce { Bounce }
-import ./grid { Spot }
-import ./sketch { river_of }
-
-const corner = Spot { x: 0, y: 0 }
-const leap = Move.bounce(Bounce { direction: :right, effort: :higher })
+import ./sketch { corner, leap, river_of }
 
 fn leap_onto(line: Str) -> Outcome { of(Trip.new(river_of([line]), corner, [:alder]), leap) }
 

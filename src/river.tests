@@ -1,6 +1,4 @@
-import ./sketch { river_of }
-
-const corner = Spot { x: 0, y: 0 }
+import ./sketch { corner, river_of }
 
 test "a stone holds a landing as high as its strength, and the next one sinks it" {
   var river = river_of(["35"])

@@ -4,7 +4,7 @@ import ./grid { Spot }
 import ./river { Place, River }
 import ./round { Round, Water }
 import ./route
-import ./sketch { river_of }
+import ./sketch { corner, river_of }
 import ./wander
 
 fn verdict_on(start: Trip, limit: Size = 1_000_000) -> Verdict {
@@ -13,8 +13,7 @@ fn verdict_on(start: Trip, limit: Size = 1_000_000) -> Verdict {
 }
 
 fn can_be_won(number: u32, water: Water, keys: Str) -> Bool {
-  var played = copy Round.new(number, water).start
-  for move in wander.moves_of(keys) { played.play(move) }
+  played = wander.trip_after(Round.new(number, water), wander.moves_of(keys))
   verdict = verdict_on(played)
   expect verdict is :lost or (verdict is :winnable(moves) and played.is_won_by(moves))
   verdict is :winnable(_)
@@ -30,7 +29,7 @@ test can_be_won {
 }
 
 test "a search that runs out of steps says so, whether or not the trip can be won" {
-  start = Trip.new(river_of([each("H.2.A", "H.1.A")]), Spot { x: 0, y: 0 }, [:alder])
+  start = Trip.new(river_of([each("H.2.A", "H.1.A")]), corner, [:alder])
   var steps: Size = 1000
   verdict = settle(start, edit steps)
   needed = 1000 - steps
@@ -41,7 +40,7 @@ test "a search that runs out of steps says so, whether or not the trip can be wo
 test "a log that carries her out may leave her no way back upstream" {
   var water = river_of(["H1", "", "", "", "", "......A"])
   water.add_current(1, 2)
-  start = Trip.new(water, Spot { x: 0, y: 0 }, [:alder])
+  start = Trip.new(water, corner, [:alder])
   expect verdict_on(start) is :lost and has_any_win(start) == false
 }
 

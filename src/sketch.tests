@@ -1,6 +1,14 @@
 // Small rivers for tests, drawn as text.
+import ./bounce { Bounce }
 import ./grid { Spot }
 import ./river { River, Stone, Tile }
+import ./trip { Move }
+
+// Where a sketch begins.
+pub const corner = Spot { x: 0, y: 0 }
+
+// From a standing start, this goes two cells to the right.
+pub const leap = Move.bounce(Bounce { direction: :right, effort: :higher })
 
 fn tile_of(symbol: u8) -> Tile {
   match symbol {

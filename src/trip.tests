@@ -1,8 +1,8 @@
 import ./bounce { Effort }
-import ./sketch { river_of }
+import ./sketch { corner, river_of }
 
 fn trip_on(line: Str, take letters: List<Place> = [:alder]) -> Trip {
-  Trip.new(river_of([line]), Spot { x: 0, y: 0 }, letters)
+  Trip.new(river_of([line]), corner, letters)
 }
 
 fn out(effort: Effort) -> Move { :bounce(Bounce { direction: :right, effort }) }
@@ -38,7 +38,7 @@ test "flying over an island or a stone doesn't touch it" {
 test "she can wait on either bank while the logs drift" {
   var water = river_of([each("H", "F")])
   water.add_current(1, 0)
-  var trip = Trip.new(water, Spot { x: 0, y: 0 }, [:alder])
+  var trip = Trip.new(water, corner, [:alder])
   trip.play(:wait)
   trip.play(out(:same))
   expect trip.status is :underway
@@ -48,7 +48,7 @@ test "the logs move one cell a turn, whether she waits, lands or splashes" {
   var water = river_of(["H5"])
   water.add_current(4, 1)
   water.drift()
-  var trip = Trip.new(water, Spot { x: 0, y: 0 }, [:alder])
+  var trip = Trip.new(water, corner, [:alder])
   trip.play(each(Move.wait, out(:same), out(:higher)))
   expect trip.river.logs == [Spot { x: 4, y: 1 }]
 }

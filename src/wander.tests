@@ -20,6 +20,12 @@ pub fn moves_of(keys: Str) -> List<Move> {
   )
 }
 
+pub fn trip_after(round: Round, moves: [Move]) -> Trip {
+  var now = copy round.start
+  for move in moves { now.play(move) }
+  now
+}
+
 // Picks one of the moves that keep her out of the water, if there are any.
 pub fn dry_move(from: Trip, choice: u8) -> Move? {
   dry = trip.all_moves.filter(move => outcome.of(from, move) is not :refused(_) | :splashes)
@@ -27,9 +33,17 @@ pub fn dry_move(from: Trip, choice: u8) -> Move? {
 }
 
 // The first choice is how far she follows the tested route, and she strays by the rest.
-pub fn along(round: Round, choices: [u8]) -> Trip {
-  var strayed = copy round.start
-  for move in round.tested_route[..choices[0] % round.tested_route.size] { strayed.play(move) }
-  for choice in choices[1..] { strayed.play(dry_move(strayed, choice) else break) }
-  strayed
+pub fn moves_along(round: Round, choices: [u8]) -> List<Move> {
+  var moves = copy round.tested_route[..choices[0] % round.tested_route.size]
+  var now = trip_after(round, moves)
+  for choice in choices[1..] {
+    move = dry_move(now, choice) else break
+    now.play(move)
+    moves.push(move)
+  }
+
+  moves
 }
+
+// Returns the trip that those moves lead to.
+pub fn along(round: Round, choices: [u8]) -> Trip { trip_after(round, moves_along(round, choices)) }
