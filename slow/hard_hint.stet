@@ -4,7 +4,7 @@
 import /test/hints
 
 fn main() {
-  took = hints.time_hard_hint()
+  took = hints.time_hard_hint_and_type_ahead()
   if took > 2s { panic("the hint took {took}") }
   Console.print("the hint took {took}")
 }

@@ -27,8 +27,6 @@ pub fn on_terminal() -> exec.Start {
 
 fn main() {
   program = settings.program("PROGRAM") else panic("PROGRAM isn't set")
-
-  // To pass arguments, write "{program} ARG" in place of `program`.
   :started(child) = exec.start(program, on_terminal()) else panic("it didn't start")
   terminal = Exec.stream(child, :input) else panic("it has no terminal")
   var screen = tui.Pane.new(80, 24, 0)
