@@ -63,6 +63,21 @@ pub fn tag_chart(edit frame: Frame, trip: Trip, hinted: Move? = none) {
   }
 }
 
+// A word or two, to go beside a key.
+fn preview(forecast: Outcome) -> Text {
+  match forecast {
+    :refused(_) => "-"
+    :waits => "wait"
+    :splashes => "water"
+    :rides_log => "log"
+    :wears_stone(left) => "leaves {left}"
+    :sinks_stone(_) => "sinks it"
+    :lands(place) => if place.is_bank { "bank" } else { "island" }
+    :delivers(_) => "deliver!"
+    :wins => "home!"
+  }
+}
+
 table place_in_pad(direction: Direction) -> (Int, Int) {
   :up    => (5, 1)
   :left  => (0, 2)
@@ -81,17 +96,12 @@ pub fn draw_pads(edit frame: Frame, trip: Trip, hinted: Move? = none) {
     frame.put(left + 5, 0, "{effort.name.upper_ascii()}: {height}", palette.strong)
     for direction in Direction.all {
       chosen = Bounce { direction, effort }
-      forecast = outcome.of(trip, :bounce(chosen))
+      (key, forecast) = (key_for(:bounce(chosen)), outcome.of(trip, :bounce(chosen)))
       tag = tag_style(forecast)
       (x, y) = place_in_pad(direction)
       words_style = if tag is none { palette.muted } else { palette.plain }
-      frame.put(
-        left + x,
-        y,
-        "{key_for(:bounce(chosen))}",
-        marked(tag else palette.muted, chosen, hinted),
-      )
-      frame.append(" {forecast.preview()}", marked(words_style, chosen, hinted))
+      frame.put(left + x, y, "{key}", marked(tag else palette.muted, chosen, hinted))
+      frame.append(" {preview(forecast)}", marked(words_style, chosen, hinted))
     }
   }
 }

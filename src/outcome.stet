@@ -47,39 +47,3 @@ pub fn of(before: Trip, move: Move) -> Outcome {
     :sunken(_) | :water => :rides_log
   }
 }
-
-// A word or two, to go beside a key.
-pub fn Outcome.preview(self) -> Text {
-  match self {
-    :refused(_) => "-"
-    :waits => "wait"
-    :splashes => "water"
-    :rides_log => "log"
-    :wears_stone(left) => "leaves {left}"
-    :sinks_stone(_) => "sinks it"
-    :lands(place) => if place.is_bank { "bank" } else { "island" }
-    :delivers(_) => "deliver!"
-    :wins => "home!"
-  }
-}
-
-// A sentence, for once it has happened.
-pub fn Outcome.report(self) -> Text {
-  match self {
-    :refused(:trip_is_over) => "This trip is over."
-    :refused(:not_on_bank) => "You can't stop bouncing until you reach a bank."
-    :refused(:no_such_height) => "The stick only bounces from 1 to 4 high."
-    :refused(:off_the_map) => "That bounce would leave the map."
-    :waits => "You lean on the stick and watch the logs go by."
-    :splashes => "SPLASH! The mail is soaked."
-    :rides_log => "Tok! A log rolls under you, and drifts on."
-    :wears_stone(0) => "The stone is awash. One more landing will sink it."
-    :wears_stone(left) => "Boing! The stone settles, with a strength of {left} left."
-    :sinks_stone(true) => "Glug! The stone topples as you spring off, and turns the current."
-    :sinks_stone(false) => "Glug! You spring off as the stone sinks. It won't carry you home."
-    :lands(place) if place.is_bank => "You're on {place.title}, where you can stop and wait."
-    :lands(place) => "You bounce on across {place.title}."
-    :delivers(place) => "A letter for {place.title}, right through the slot!"
-    :wins => "Home and dry, with every letter delivered!"
-  }
-}

@@ -1,4 +1,5 @@
 import ./sketch { corner, leap, river_of }
+import ./wording
 
 fn leap_onto(line: Str) -> Outcome { of(Trip.new(river_of([line]), corner, [:alder]), leap) }
 
@@ -23,10 +24,10 @@ test "a log bridges a sunken stone, but doesn't shield a standing one" {
 }
 
 test "the news tells what became of a stone" {
-  expect leap_onto("H.5").report().contains("a strength of 3 left")
-  expect leap_onto("H.2").report().contains("One more landing will sink it")
-  expect leap_onto("H.1").report().contains("the stone sinks")
-  expect leap_into_current("H.1").report().contains("turns the current")
+  expect wording.report(leap_onto("H.5")).contains("a strength of 3 left")
+  expect wording.report(leap_onto("H.2")).contains("One more landing will sink it")
+  expect wording.report(leap_onto("H.1")).contains("the stone sinks")
+  expect wording.report(leap_into_current("H.1")).contains("turns the current")
 }
 
 test "a stone turns its current even between logs" {

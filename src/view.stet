@@ -7,11 +7,11 @@ import ./chart
 import ./game { Game }
 import ./grid
 import ./help
-import ./hint { Hint, Offer }
 import ./keypad
 import ./palette
 import ./portrait
-import ./trip { Mist, Trip }
+import ./trip { Mist }
+import ./wording
 
 pub const time_per_cell = 50ms
 pub const time_per_demo_turn = 700ms
@@ -54,7 +54,7 @@ fn cramped_screen(edit app: App) {
 }
 
 fn play_screen(edit app: App) {
-  board(edit app.game, app.mist, advice(app.game))
+  board(edit app.game, app.mist, wording.advice(app.game))
   ui.label(
     "space wait  u undo  H hint  R retry  N next river  V route  ? help  q quit",
     style: palette.muted,
@@ -101,7 +101,7 @@ fn is_escape_pressed() -> Bool {
 fn board(edit game: Game, mist: Mist, advice_line: Str) {
   status_line(game)
   river_map(edit game, mist)
-  ui.label(news(game), style: palette.strong)
+  ui.label(wording.news(game), style: palette.strong)
   ui.label(advice_line)
   ui.row(height: :fixed(pad_rows), () => {
     portrait.show(game.trip)
@@ -133,81 +133,6 @@ fn status_line(game: Game) {
     ui.label("Height {game.trip.carrier.height}")
     ui.label("Turn {game.turns()}, par {game.round.tested_route.size}")
   })
-}
-
-fn news(game: Game) -> Text {
-  if game.news is some(latest) {
-    latest.report()
-  } else if game.trip.letters.is_empty() {
-    "Get back to ⌂."
-  } else {
-    "Take a letter to every ✉, and get back to ⌂."
-  }
-}
-
-fn advice(game: Game) -> Text {
-  if game.hint is some(answer) { return hint_text(answer) }
-  if game.trip.status is :won { return win_advice(score(game)) }
-
-  trip_advice(game.trip, game.turns())
-}
-
-fn trip_advice(now: Trip, turns: Size) -> Str {
-  require now.status is not :won
-
-  // She's never told only to undo while she could still win.
-  claim if result.contains("undo") and not result.contains("wait") { not now.can_be_won() }
-
-  proof trip.stranded_in_midstream_is_lost(now)
-  if now.status is :splashed {
-    "Press u to undo that bounce, or R to start this river again."
-  } else if now.is_stranded() and now.is_on_bank() {
-    "There's only water in reach. Press space to wait, or u to undo."
-  } else if now.is_stranded() {
-    "There's only water in reach. Press u to undo."
-  } else if turns == 0 {
-    "Press a letter that's lit on the map to bounce there, or ? for the rules."
-  } else if now.letters.is_empty() {
-    "The bag is empty. Get home on what's left!"
-  } else {
-    ""
-  }
-}
-
-fn hint_text(answer: Hint) -> Text {
-  match answer {
-    :way_home(route) => {
-      key = if route[0] is :wait { "space" } else { "{keypad.key_for(route[0])}" }
-      "Hint: press {key}. You can be home in {route.size.with_noun("turn")}."
-    }
-    :lost(offer) => "This trip can't be won. {offer_text(offer)}"
-    :unsettled(offer) => "No way home found. {offer_text(offer)}"
-  }
-}
-
-fn offer_text(offer: Offer) -> Text {
-  warning = if offer.may_be_too_far { " Or try u, then H." } else { "" }
-  "Press U to go back to turn {offer.turn}.{warning}"
-}
-
-// A score in the thousands leaves less room for the rest.
-fn win_advice(score_text: Str) -> Text {
-  line = "{score_text} Press Enter for the next river."
-  if line.size <= chart.width { line } else { "{score_text} Enter goes on." }
-}
-
-fn score(game: Game) -> Text {
-  over = game.turns() - game.round.tested_route.size
-  against_par = if over < 0 {
-    "{-over} under par"
-  } else if over > 0 {
-    "{over} over par"
-  } else {
-    "Right on par"
-  }
-
-  and_hints = if game.hint_count == 0 { "" } else { " and {game.hint_count.with_noun("hint")}" }
-  "{against_par}, with {game.undo_count.with_noun("undo", "undos")}{and_hints}."
 }
 
 table arrow(direction: Direction) -> tui.Key {
