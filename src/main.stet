@@ -30,15 +30,14 @@ const random_rivers = 10_000
 // How long the program has to finish after a signal such as SIGTERM.
 const time_to_stop = 5s
 
-// Keys that are typed during a hint arrive together, and Esc with the next one would count as Alt.
-const screen_options = ui.Options { uses_alt: false }
-
 // Takes over the terminal, runs the view until it ends, and then puts the terminal back.
 fn run_on_screen(edit app: App) -> ui.Ending {
   (ending, received) = terminal.full_screen(time_to_stop, screen => with ScreenIo = screen.io() {
-    ui.run(edit app, screen_options, (edit draft, edit provider) => with ui.View = edit provider {
-      view.show(edit draft)
-    })
+    ui.run(
+      edit app,
+      view.screen_options,
+      (edit draft, edit provider) => with ui.View = edit provider { view.show(edit draft) },
+    )
   })
 
   // If a signal stopped the program, it exits by that signal once main has returned.

@@ -91,7 +91,11 @@ fn way_back(edit app: App) {
   if ui.is_pressed(:enter) or is_escape_pressed() { app.mode = :playing }
 }
 
-// Esc with [ or O could begin an arrow. When it doesn't, it arrives as Alt, whatever the options.
+// Keys that are typed during a hint arrive together, and Esc with the next one would count as Alt.
+// With these options, they count as two keys.
+pub const screen_options = ui.Options { uses_alt: false }
+
+// Esc with [ or O could begin an arrow. When it doesn't, it arrives as Alt despite those options.
 fn is_escape_pressed() -> Bool {
   ui.is_pressed(:escape)
     or ui.is_pressed(:char('['), mods: :alt)

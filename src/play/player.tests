@@ -36,7 +36,7 @@ pub fn Player.winning_keys(self) -> Text {
 
 // Returns the screen after these keys.
 pub fn Player.press(edit self, keys: Str) -> Text {
-  @session.send_keys(keys, uses_alt: false)
+  @session.send_keys(keys, uses_alt: view.screen_options.uses_alt)
   @screen()
 }
 
