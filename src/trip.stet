@@ -66,14 +66,6 @@ pub table Mist | cells_per_height: Int {
 pub fn sight(height: Height, mist: Mist) -> Int { height * mist.cells_per_height }
 
 fn is_in_sight(from: Landing, spot: Spot, mist: Mist) -> Bool {
-  claim if spot.x == from.spot.x or spot.y == from.spot.y {
-    result
-      == ((spot.x - from.spot.x).abs() + (spot.y - from.spot.y).abs() <= match mist {
-        :thin => 2 * from.height
-        :thick => if from.height == 4 { 4 } else { from.height + 1 }
-      })
-  }
-
   // She sees what's within half a cell of her circle, and where she could land, and nothing else.
   spec across = spot.x - from.spot.x
   spec down = spot.y - from.spot.y
