@@ -2,7 +2,7 @@
 import extra/tui { Frame, Run }
 import ./grid { Spot }
 import ./palette
-import ./river { Place, River, Stone }
+import ./river { Lean, Place, River, Stone }
 import ./trip { Mist, Trip }
 
 // A cell is three characters wide, which makes it nearly square.
@@ -11,10 +11,7 @@ const cell_width = 3
 pub const width = grid.columns * cell_width
 
 pub fn draw_river(edit frame: Frame, trip: Trip, mist: Mist) {
-  channels = trip.river.channels()
-  for spot in grid.all_spots() {
-    put(edit frame, spot, cell_at(trip, mist, spot, channels.has(spot)))
-  }
+  for spot in grid.all_spots() { put(edit frame, spot, cell_at(trip, mist, spot)) }
 }
 
 pub fn draw_carrier(edit frame: Frame, trip: Trip) {
@@ -27,13 +24,22 @@ pub fn draw_flying_carrier(edit frame: Frame, over: Spot) {
 
 // Puts one character at the left of a cell, unless it would cover a stone's lean there.
 pub fn tag(edit frame: Frame, trip: Trip, spot: Spot, mark: Run) {
-  leans_left = trip.river.tile(spot) is :stone(stone) and stone.lean is :left
-  inset = if leans_left and trip.river.is_in_way_of_logs(spot) { cell_width - 1 } else { 0 }
+  inset = if shown_lean(trip.river, spot) is some(:left) { cell_width - 1 } else { 0 }
   frame.put(spot.x * cell_width + inset, spot.y, mark.text, mark.style)
 }
 
 fn put(edit frame: Frame, spot: Spot, cell: Run) {
   frame.put(spot.x * cell_width, spot.y, cell.text, cell.style)
+}
+
+// A standing stone shows its lean only where it would turn something. That includes the bed that a
+// current has left, since sinking it there would still turn the logs that are on their way.
+fn shown_lean(water: River, spot: Spot) -> Lean? {
+  if water.tile(spot) is :stone(stone) and water.is_in_way_of_logs(spot) {
+    stone.lean
+  } else {
+    none
+  }
 }
 
 // What's beneath her still shows, since she may need it again.
@@ -45,9 +51,11 @@ fn carrier_cell(trip: Trip) -> Run {
   spot = trip.carrier.spot
   rim = if trip.river.logs.has(spot) { '║' } else { ' ' }
   text = match trip.river.tile(spot) {
-    :stone(stone) if not trip.river.is_in_way_of_logs(spot) => " @{stone.strength}"
-    :stone(stone) if stone.lean is :left => "<@{stone.strength}"
-    :stone(stone) => "@{stone.strength}>"
+    :stone(stone) => match shown_lean(trip.river, spot) {
+      none => " @{stone.strength}"
+      some(:left) => "<@{stone.strength}"
+      some(:right) => "@{stone.strength}>"
+    }
     :sunken(lean) => "{rim}@{eddy(lean)}"
     :water | :land(_) => "{rim}@{rim}"
   }
@@ -71,7 +79,7 @@ spec fn is_true_of(symbol: Str, water: River, spot: Spot) -> Bool {
   }
 }
 
-fn cell_at(trip: Trip, mist: Mist, spot: Spot, is_in_current: Bool) -> Run {
+fn cell_at(trip: Trip, mist: Mist, spot: Spot) -> Run {
   spec tile = trip.river.tile(spot)
 
   claim if trip.has_seen(spot, mist) { is_true_of(result.text, trip.river, spot) }
@@ -89,11 +97,7 @@ fn cell_at(trip: Trip, mist: Mist, spot: Spot, is_in_current: Bool) -> Run {
     }
   }
 
-  if trip.has_seen(spot, mist) {
-    clear_cell(trip, spot, is_in_current)
-  } else {
-    misty_cell(trip, spot)
-  }
+  if trip.has_seen(spot, mist) { clear_cell(trip, spot) } else { misty_cell(trip, spot) }
 }
 
 // She knows where her letters go and where home is, however thick the mist.
@@ -105,27 +109,28 @@ fn misty_cell(trip: Trip, spot: Spot) -> Run {
   Run { text: "░░░", style: palette.mist }
 }
 
-fn clear_cell(trip: Trip, spot: Spot, is_in_current: Bool) -> Run {
+fn clear_cell(trip: Trip, spot: Spot) -> Run {
   has_log = trip.river.logs.has(spot)
   match trip.river.tile(spot) {
     :land(place) => land_cell(trip, spot, place)
-    :stone(stone) => stone_cell(stone, trip.river.is_in_way_of_logs(spot), has_log)
+    :stone(stone) => stone_cell(stone, shown_lean(trip.river, spot), has_log)
     :sunken(lean) if has_log => Run { text: "║{eddy(lean)}║", style: palette.log }
     :sunken(lean) => Run {
       text: " {eddy(lean)} ",
       style: if trip.river.is_in_way_of_logs(spot) { palette.eddy } else { palette.still_eddy },
     }
     :water if has_log => Run { text: "║║║", style: palette.log }
-    :water if is_in_current => Run { text: " ¦ ", style: palette.current }
+    // Unlike a stone, water shows only a current, where logs will keep coming. So she sees it move
+    // as soon as it's turned, and the last logs in its old bed drift over plain water.
+    :water if trip.river.is_in_current(spot) => Run { text: " ¦ ", style: palette.current }
     :water => Run { text: if is_speckled(spot) { " ~ " } else { "   " }, style: palette.water }
   }
 }
 
-// A stone's lean is shown only where it would turn something.
-fn stone_cell(stone: Stone, would_turn_logs: Bool, has_log: Bool) -> Run {
+fn stone_cell(stone: Stone, lean: Lean?, has_log: Bool) -> Run {
   rim = if has_log { '║' } else { ' ' }
-  left = if would_turn_logs and stone.lean is :left { '<' } else { rim }
-  right = if would_turn_logs and stone.lean is :right { '>' } else { rim }
+  left = if lean is some(:left) { '<' } else { rim }
+  right = if lean is some(:right) { '>' } else { rim }
   Run { text: "{left}{stone.strength}{right}", style: palette.stone }
 }
 
@@ -157,7 +162,7 @@ fn sign(trip: Trip, place: Place) -> Char {
   if place is :home { '⌂' } else if trip.letters.has(place) { '✉' } else { '✓' }
 }
 
-table eddy(lean: river.Lean) -> Char {
+table eddy(lean: Lean) -> Char {
   :left  => '↙'
   :right => '↘'
 }

@@ -1,6 +1,5 @@
 import ./bounce { Bounce }
 import ./glyphs { Glyph, Glyphs }
-import ./river { Lean, River }
 import ./sketch { corner, leap, river_of }
 
 fn drawn(shown: Trip) -> List<Text> {
@@ -31,6 +30,16 @@ test "a current shows its logs, its bends and the lean of its stones" {
   lines = drawn(Trip.new(water, Spot { x: 0, y: 2 }, [:alder]))
   expect lines[0].contains("║↘║") and lines[1].contains(" ↙ ")
   expect lines[2].starts_with(" @  4>") and lines[3].contains(" ¦ ")
+}
+
+test "in the bed that a current has left, a stone shows its lean but water shows no current" {
+  var water = river_of(["", "", "H", ".4"])
+  water.add_current(1, 1)
+  for _ in 0..2 { water.drift() }
+  water.put(Spot { x: 1, y: 0 }, :sunken(:right))
+  map = Glyphs(charted(Trip.new(water, Spot { x: 0, y: 2 }, [:alder])))
+  (x, y, text) = each((1, 1, "║║║"), (1, 2, "   "), (1, 3, " 4>"), (2, 2, " ¦ "))
+  expect map.text(Spot { x, y }) == text
 }
 
 test "a splash shows where she went in" {
@@ -173,7 +182,8 @@ fn diverted_at(bends: [(grid.Row, Lean)]) -> River {
   water.add_current(13, 0)
   for _ in 0..grid.rows { water.drift() }
   for (row, lean) in bends {
-    if water.channels().keys().first_where(spot => spot.y == row) is some(bend) {
+    if grid.all_spots().first_where(spot => spot.y == row and water.is_in_current(spot))
+        is some(bend) {
       water.put(bend, :sunken(lean))
     }
 

@@ -43,7 +43,7 @@ pub fn of(before: Trip, move: Move) -> Outcome {
     :land(place) => if before.letters.has(place) { :delivers(place) } else { :lands(place) }
     :stone(stone) => :wears_stone(stone.strength)
     :sunken(_) if before.river.tile(spot) is :stone(_) =>
-      :sinks_stone(before.river.channels().has(spot))
+      :sinks_stone(before.river.is_in_current(spot))
     :sunken(_) | :water => :rides_log
   }
 }

@@ -151,31 +151,25 @@ pub fn River.logs_due(self, turns: Phase) -> List<Spot> {
   due.map(current => Spot { x: current.column, y: 0 })
 }
 
-// Returns every spot that a current runs through, as the stones lie now.
-pub fn River.channels(self) -> Set<Spot> {
-  var spots = Set<Spot>()
-  for current in @currents {
-    var next: Spot? = Spot { x: current.column, y: 0 }
-    while next is some(spot) {
-      spots.add(spot)
-      next = @downstream(spot)
-    }
-  }
-
-  spots
+// Tests whether a current runs through this spot, as the stones lie now.
+pub fn River.is_in_current(self, spot: Spot) -> Bool {
+  @currents.any(current => @leads_to(Spot { x: current.column, y: 0 }, spot))
 }
 
-// Tests whether a log is here or will pass here, as the stones lie now. One may come with a
-// current, or down the bed that a current has just left.
+// Tests whether a log is here or will pass here, as the stones lie now. That's so in a current, and
+// also in the bed that a current has just left, until its last logs have drifted by.
 pub fn River.is_in_way_of_logs(self, spot: Spot) -> Bool {
   claim if @logs.has(spot) { result }
 
-  @logs.any(log => @leads_to(log, spot))
-    or @currents.any(current => @leads_to(Spot { x: current.column, y: 0 }, spot))
+  @is_in_current(spot) or @logs.any(log => @leads_to(log, spot))
 }
 
+// Tests whether a log at `from` would pass `to`.
 fn River.leads_to(self, from: Spot, to: Spot) -> Bool {
   claim if from == to { result }
+
+  // A log goes at most one cell aside in each row. This spares the chart a walk for most cells.
+  if (to.x - from.x).abs() > to.y - from.y { return false }
 
   from == to or (@downstream(from) is some(next) and @leads_to(next, to))
 }

@@ -48,9 +48,9 @@ test "a sunken stone turns logs the way that it leans" {
 
 test "sinking a stone moves the current below it, but not the logs that have passed" {
   var river = flowing(["", ".0"], 3)
-  expect river.channels().has(at(1, 9))
+  expect river.is_in_current(at(1, 9))
   river.strike(at(1, 1), 1)
-  expect river.channels().has(at(2, 9)) and not river.channels().has(at(1, 9))
+  expect river.is_in_current(at(2, 9)) and not river.is_in_current(at(1, 9))
   river.drift()
   expect river.logs == [at(1, 3), at(2, 2)]
 }

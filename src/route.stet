@@ -102,7 +102,7 @@ fn Walk.appeal(self, spot: Spot) -> F64 {
 fn Walk.land(edit self, edit rng: Rng, landing: Landing) {
   Landing { spot, height } = landing
   if not @river.has_footing(spot) {
-    should_sink = height > 1 and @river.channels().has(spot) and rng.chance(diversion_chance)
+    should_sink = height > 1 and @river.is_in_current(spot) and rng.chance(diversion_chance)
     stone = random_stone(edit rng, if should_sink { height - 1 } else { max_strength })
     @river.put(spot, :stone(stone))
     @stones[spot] = LaidStone { stone }

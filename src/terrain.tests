@@ -21,7 +21,7 @@ test "the banks run the whole length, and every island is whole" (seed: u32) {
 
 test "each current runs clear from top to bottom, with logs all the way" (seed: u32) {
   laid = three_islands(seed)
-  expect laid.channels().size == 3 * rows
+  expect grid.all_spots().count(spot => laid.is_in_current(spot)) == 3 * rows
   expect laid.logs.size >= 3 * 6
 }
 
