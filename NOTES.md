@@ -26,12 +26,16 @@ Bouncing:
 
 The river:
 - Calm and brisk water have three islands, and wild water has four.
+- A current lets a log in at its top in two turns of every five.
 - Logs slip past a standing stone, and don't shield it from a landing. Such a log isn't drawn while she or a key's letter is on the stone, as the cell has no room.
 - A log over a sunken stone is footing.
 - A stone shows its lean, and a sunken one has the current's color, only where logs will pass. So she can sink one without knowing its lean, and it then turns a current that's diverted to it later.
+- A key's letter is at the left of its cell, unless a `<` is showing there.
+- A place's signs show `✉` exactly while she has its letter, and home's show `⌂` through the mist once the bag is empty.
 
 The mist:
-- Mist that has cleared stays clear, unless the turn is undone. The places that she's heading for show through it.
+- She clears a circle, whose radius is half a cell more than README.md's distance. So the thick circle at height 4 is the thin one at height 2.
+- Mist that has cleared stays clear, unless the turn is undone. The places that she's heading for show through it, and nothing in the water does.
 - The choice of mist lasts until she quits, on every river and in the replay.
 
 Hints:
@@ -48,4 +52,4 @@ Words and the score:
 Keys:
 - One q quits before a trip's first turn and after a win. At any other time it asks "Abandon this trip?", and Enter or Esc then goes back to the trip, and not to the rules or the replay.
 - Neither R nor N can be undone.
-- Function keys and mouse reports do nothing.
+- Function keys, mouse reports and text that the terminal marks as a paste do nothing.

@@ -3,6 +3,15 @@ import ../round { Water }
 import ../wander { nearly_won, quick_win }
 import ./player { Player, advice_on, advice_row, news_row }
 
+test "the first trip in README.md goes as it's shown" {
+  var player = Player.new()
+  _ = player.press("llld")
+  expect player.line(news_row) == "A letter for Alder Isle, right through the slot!"
+  expect player.advice_after("hhlafjfwidakkgadjj")
+    == "4 under par, with 0 undos. Press Enter for the next river."
+  expect player.line(news_row) == "Home and dry, with every letter delivered!"
+}
+
 test "the news tells of a wait, a bank and a log" {
   (keys, news) = each(
     (" ", "You lean on the stick and watch the logs go by."),
