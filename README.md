@@ -73,7 +73,7 @@ These proofs stop at the choice of a hint, a symbol, a color, a line of advice o
 That a river can be won is checked every time one is built. Its round trip is played through the game's rules, and the river is thrown away unless that wins.
 
 ## What's only tested
-- **The keys** do what this page says, and do the same whether you type them during a hint or after it.
+- **The keys** do what this page says. Apart from that case of Esc, they do the same whether you type them during a hint or after it.
 - **The screen** is compared with the trip, cell by cell, on generated trips in both mists. Examples cover the words, the score, the animation, and terminals with 16 colors or none.
 - **The mist** that you choose changes only what you see.
 - **Hints** come in time, usually settle a position, and don't warn you needlessly. On the turn that U goes to, H names a key.
